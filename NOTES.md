@@ -1,0 +1,23 @@
+# Notes
+
+## Open questions
+- **What makes a spread "limited"?** Here it's a fixed handful of cards, each handed out once, in any
+  order. An empty closet can always be filled by reading the picture from the youngest child up, so
+  later puzzles begin with some coats already hung.
+- **What is the aim of backward mode?** Here it's the same puzzle from its other end: begin at the
+  picture, and get back to the closet that the puzzle starts with.
+- **What are the pencil marks?** Here they record which child's row grew on each turn. They're never
+  part of the target, since any order that reaches the picture has to be accepted.
+
+## Rules that must always hold
+1. A coat that arrives displaces exactly the smallest larger coat in that row, or joins the end if
+   there is none. It goes to the eldest first, and what it displaces goes to the next child.
+2. Every child's coats hang in size order.
+3. No coat is ever lost or made up, and no card is handed out twice.
+4. A backward step restores the earlier closet exactly, and so does undo.
+5. Any order that reaches the picture wins, and nothing else does.
+6. Every puzzle can be solved in both directions, and a hint never misleads me.
+
+## Other rules
+- A coat of the same size isn't larger, so it stays where it is.
+- The family never runs out: a coat that the youngest passes down starts a row for another child.

@@ -1,0 +1,105 @@
+// Each proof about a whole closet goes by induction: the rows below the eldest's are a closet too.
+part of closet
+
+proof fn younger_rows_are_tidy(rows: [[Coat]]) {
+  require is_tidy(rows), rows.size > 0
+  claim is_tidy(rows[1..])
+}
+
+proof fn eldest_row_fits(row: [Coat], younger: [[Coat]]) {
+  require row.size > 0, in_size_order(row), is_tidy(younger)
+  require younger.size == 0 or hangs_below(row, younger[0])
+  claim is_tidy([row] + younger)
+}
+
+// One row, after a coat has arrived in it.
+spec fn with_coat(row: [Coat], coat: Coat) -> [Coat] {
+  hook = hook_for(row, coat)
+  if hook == row.size { row + [coat] } else { row.with_item_at(hook, coat) }
+}
+
+proof fn arrival_keeps_order(row: [Coat], coat: Coat) {
+  require in_size_order(row)
+  claim in_size_order(with_coat(row, coat))
+}
+
+proof fn arrival_keeps_columns(upper: [Coat], lower: [Coat], coat: Coat) {
+  require in_size_order(upper), hangs_below(upper, lower), hook_for(upper, coat) < upper.size
+  claim hangs_below(with_coat(upper, coat), with_coat(lower, upper[hook_for(upper, coat)]))
+
+  // A displaced coat never moves to the right.
+  prove hook_for(lower, upper[hook_for(upper, coat)]) <= hook_for(upper, coat)
+}
+
+proof fn handing_down_keeps_tidy(rows: [[Coat]], coat: Coat) {
+  require is_tidy(rows)
+  claim is_tidy(handed_down(rows, coat))
+  claim handed_down(rows, coat).size > 0
+  claim handed_down(rows, coat)[0] == if rows.size == 0 { [coat] } else { with_coat(rows[0], coat) }
+
+  if rows.size > 0 {
+    younger_rows_are_tidy(rows)
+    arrival_keeps_order(rows[0], coat)
+    hook = hook_for(rows[0], coat)
+    if hook == rows[0].size {
+      eldest_row_fits(rows[0] + [coat], rows[1..])
+    } else {
+      handing_down_keeps_tidy(rows[1..], rows[0][hook])
+      if rows.size > 1 { arrival_keeps_columns(rows[0], rows[1], coat) }
+      eldest_row_fits(with_coat(rows[0], coat), handed_down(rows[1..], rows[0][hook]))
+    }
+  }
+}
+
+// The hook in the eldest's row that a backward step takes a coat from.
+spec fn returned_hook(rows: [[Coat]], child: Int) -> Int {
+  if rows.size == 0 { return -1 }
+  if child <= 0 { return rows[0].size - 1 }
+  hook_for_return(rows[0], returned_coat(rows[1..], child - 1))
+}
+
+// The row has had a larger coat put on this hook, or has lost the hook from its end.
+spec fn gave_up(before: [Coat], after: [Coat], hook: Int) -> Bool {
+  0 <= hook < before.size
+    and (after.size == before.size or after.size == hook == before.size - 1)
+    and every i in 0..after.size {
+      if i == hook { after[i] > before[i] } else { after[i] == before[i] }
+    }
+}
+
+proof fn return_keeps_order(row: [Coat], coat: Coat) {
+  require in_size_order(row), hook_for_return(row, coat) >= 0
+  claim in_size_order(row.with_item_at(hook_for_return(row, coat), coat))
+}
+
+proof fn return_keeps_columns(upper: [Coat], lower: [Coat], after: [Coat], hook: Int) {
+  require hangs_below(upper, lower), in_size_order(after), gave_up(lower, after, hook)
+  claim hook_for_return(upper, lower[hook]) >= hook
+  claim hangs_below(upper.with_item_at(hook_for_return(upper, lower[hook]), lower[hook]), after)
+
+  prove upper[hook] < lower[hook]
+  prove every i in hook..after.size { after[i] >= after[hook] > lower[hook] }
+}
+
+spec fn eldest_row(rows: [[Coat]]) -> [Coat] {
+  if rows.size == 0 { [] } else { rows[0] }
+}
+
+proof fn taking_back_keeps_tidy(rows: [[Coat]], child: Int) {
+  require is_tidy(rows), is_corner(rows, child)
+  claim is_tidy(taken_back(rows, child))
+  claim gave_up(rows[0], eldest_row(taken_back(rows, child)), returned_hook(rows, child))
+  claim returned_coat(rows, child) == rows[0][returned_hook(rows, child)]
+
+  younger_rows_are_tidy(rows)
+  if child > 0 {
+    taking_back_keeps_tidy(rows[1..], child - 1)
+    coat = returned_coat(rows[1..], child - 1)
+    younger = taken_back(rows[1..], child - 1)
+    return_keeps_columns(rows[0], rows[1], eldest_row(younger), returned_hook(rows[1..], child - 1))
+    return_keeps_order(rows[0], coat)
+    eldest_row_fits(rows[0].with_item_at(hook_for_return(rows[0], coat), coat), younger)
+  } else if rows[0].size > 1 {
+    eldest_row_fits(rows[0][..rows[0].size - 1], rows[1..])
+  }
+}

@@ -25,8 +25,23 @@ pub fn Closet.hand_down(edit self, coat: Coat) -> Child {
   claim @rows == handed_down(old @rows, coat)
   claim result == grown_row(old @rows, coat)
 
+  // No coat is lost or made up.
+  claim every size: Coat {
+    stock(@rows, size) == stock(old @rows, size) + Int(size == coat)
+  }
+
+  // A backward step from that child restores the earlier closet, and returns this coat.
+  claim is_corner(@rows, result)
+  claim taken_back(@rows, result) == old @rows and returned_coat(@rows, result) == coat
+
   spec before = @rows
   proof handing_down_keeps_tidy(before, coat)
+  proof handing_down_is_undone(before, coat)
+  prove every size: Coat {
+    stock(handed_down(before, coat), size) == stock(before, size) + Int(size == coat)
+  } by {
+    handing_down_adds_one_coat(before, coat, size)
+  }
 
   var arriving = coat
   for child in 0..@rows.size {
@@ -61,8 +76,24 @@ pub fn Closet.take_back(edit self, child: Child) -> Coat {
   claim @rows == taken_back(old @rows, child)
   claim result == returned_coat(old @rows, child)
 
+  // No coat is lost or made up.
+  claim every size: Coat {
+    stock(old @rows, size) == stock(@rows, size) + Int(size == result)
+  }
+
+  // Handing that coat out again restores the later closet.
+  claim handed_down(@rows, result) == old @rows and grown_row(@rows, result) == child
+
   spec before = @rows
   proof taking_back_keeps_tidy(before, child)
+  proof taking_back_is_undone(before, child)
+  spec earlier = taken_back(before, child)
+  spec coat = returned_coat(before, child)
+  prove every size: Coat {
+    stock(before, size) == stock(earlier, size) + Int(size == coat)
+  } by {
+    handing_down_adds_one_coat(earlier, coat, size)
+  }
 
   var returning = @rows[child].pop() else panic("a row is never empty")
   if @rows[child].is_empty() { @rows.truncate(child) }
@@ -78,6 +109,19 @@ pub fn Closet.take_back(edit self, child: Child) -> Coat {
   }
 
   returning
+}
+
+// The hook that `handed_down` uses holds the smallest larger coat, and it's past the end of the row
+// only if there's no larger coat.
+pub proof fn displaces_the_smallest_larger_coat(closet: Closet, child: Child, coat: Coat) {
+  require child < closet.rows.size
+
+  spec row = closet.rows[child]
+  spec hook = hook_for(row, coat)
+  claim (hook == row.size) == every hung in row { hung <= coat }
+  claim if hook < row.size {
+    row[hook] > coat and every hung in row { hung <= coat or row[hook] <= hung }
+  }
 }
 
 // The rest of this file defines the words that claims use.
@@ -100,6 +144,11 @@ pub spec fn is_tidy(rows: [[Coat]]) -> Bool {
 
 pub spec fn is_corner(rows: [[Coat]], child: Int) -> Bool {
   0 <= child < rows.size and (child == rows.size - 1 or rows[child].size > rows[child + 1].size)
+}
+
+// How many coats of this size the family has.
+pub spec fn stock(rows: [[Coat]], size: Coat) -> Int {
+  if rows.size == 0 { 0 } else { rows[0].count_of(size) + stock(rows[1..], size) }
 }
 
 // Where an arriving coat hangs. It's the row's size if the coat joins the end.

@@ -103,3 +103,42 @@ proof fn taking_back_keeps_tidy(rows: [[Coat]], child: Int) {
     eldest_row_fits(rows[0][..rows[0].size - 1], rows[1..])
   }
 }
+
+proof fn handing_down_adds_one_coat(rows: [[Coat]], coat: Coat, size: Coat) {
+  claim stock(handed_down(rows, coat), size) == stock(rows, size) + Int(size == coat)
+
+  if rows.size > 0 and hook_for(rows[0], coat) < rows[0].size {
+    handing_down_adds_one_coat(rows[1..], rows[0][hook_for(rows[0], coat)], size)
+  }
+}
+
+proof fn handing_down_is_undone(rows: [[Coat]], coat: Coat) {
+  require is_tidy(rows)
+  claim is_corner(handed_down(rows, coat), grown_row(rows, coat))
+  claim returned_coat(handed_down(rows, coat), grown_row(rows, coat)) == coat
+  claim taken_back(handed_down(rows, coat), grown_row(rows, coat)) == rows
+
+  if rows.size > 0 and hook_for(rows[0], coat) < rows[0].size {
+    hook = hook_for(rows[0], coat)
+    younger_rows_are_tidy(rows)
+    handing_down_is_undone(rows[1..], rows[0][hook])
+    prove hook_for_return(rows[0].with_item_at(hook, coat), rows[0][hook]) == hook
+    prove handed_down(rows, coat)[1..] == handed_down(rows[1..], rows[0][hook])
+  }
+}
+
+proof fn taking_back_is_undone(rows: [[Coat]], child: Int) {
+  require is_tidy(rows), is_corner(rows, child)
+  claim handed_down(taken_back(rows, child), returned_coat(rows, child)) == rows
+  claim grown_row(taken_back(rows, child), returned_coat(rows, child)) == child
+
+  if child > 0 {
+    younger_rows_are_tidy(rows)
+    taking_back_keeps_tidy(rows, child)
+    taking_back_is_undone(rows[1..], child - 1)
+    coat = returned_coat(rows[1..], child - 1)
+    hook = hook_for_return(rows[0], coat)
+    prove hook_for(rows[0].with_item_at(hook, coat), rows[0][hook]) == hook
+    prove taken_back(rows, child)[1..] == taken_back(rows[1..], child - 1)
+  }
+}

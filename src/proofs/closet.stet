@@ -31,7 +31,7 @@ proof fn arrival_keeps_columns(upper: [Coat], lower: [Coat], coat: Coat) {
   prove hook_for(lower, upper[hook_for(upper, coat)]) <= hook_for(upper, coat)
 }
 
-proof fn handing_down_keeps_tidy(rows: [[Coat]], coat: Coat) {
+pub proof fn handing_down_keeps_tidy(rows: [[Coat]], coat: Coat) {
   require is_tidy(rows)
   claim is_tidy(handed_down(rows, coat))
   claim handed_down(rows, coat).size > 0
@@ -112,7 +112,7 @@ proof fn handing_down_adds_one_coat(rows: [[Coat]], coat: Coat, size: Coat) {
   }
 }
 
-proof fn handing_down_is_undone(rows: [[Coat]], coat: Coat) {
+pub proof fn handing_down_is_undone(rows: [[Coat]], coat: Coat) {
   require is_tidy(rows)
   claim is_corner(handed_down(rows, coat), grown_row(rows, coat))
   claim returned_coat(handed_down(rows, coat), grown_row(rows, coat)) == coat

@@ -1,0 +1,40 @@
+import ./orders { every_order }
+
+fn round_of(hung: [Coat], answer: [Coat]) -> Round { Round(Puzzle("", "", hung, answer)) }
+
+test "each card can be handed out once" {
+  var round = round_of([], [4, 4, 2])
+  expect round.hand_out(4) and round.hand_out(4)
+  before = copy round
+  expect not round.hand_out(4) and not round.hand_out(7)
+  expect round == before
+}
+
+test "the steps record whose row grew" {
+  var round = round_of([], [5, 8, 2])
+  expect round.hand_out(5) and round.hand_out(2) and round.hand_out(8)
+  expect round.steps.map(step => step.child) == [0, 1, 0]
+}
+
+test "every order that reaches the picture wins, and no other" {
+  var winners = List<List<Coat>>()
+  for order in every_order([2, 5, 8]) {
+    var round = round_of([], [5, 8, 2])
+    for coat in order { expect not round.is_solved() and round.hand_out(coat) }
+    if round.is_solved() { winners.push(order) }
+  }
+
+  expect winners == [[5, 2, 8], [5, 8, 2]]
+}
+
+test "undo goes back through every earlier round" (hung: List<Coat>, order: List<Coat>) {
+  var round = round_of(hung, order), earlier = List<Round>()
+  for coat in order {
+    earlier.push(round)
+    expect round.hand_out(coat)
+  }
+
+  expect round.is_solved()
+  for expected in reverse earlier { expect round.undo() is not none and round == expected }
+  expect round.undo() is none
+}

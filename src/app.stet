@@ -14,7 +14,9 @@ pub type App {
   pub readonly message: Text = "",
 } where puzzle_index < rounds.size
 
-pub fn App.new() -> App { App { rounds: puzzles.all.map(puzzle => Round(puzzle)) } }
+pub fn App.new() -> App {
+  App { rounds: puzzles.all.map(puzzle => Round(puzzle, :forward)) }
+}
 
 pub fn App.round(self) -> read Round { @rounds[@puzzle_index] }
 
@@ -35,7 +37,7 @@ pub fn App.undo(edit self) {
 }
 
 pub fn App.restart(edit self) {
-  @rounds[@puzzle_index] = Round(@round().puzzle)
+  @rounds[@puzzle_index] = Round(@round().puzzle, :forward)
   @message = ""
 }
 

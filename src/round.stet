@@ -1,44 +1,65 @@
 // One attempt at a puzzle: the closet as it stands, and the steps that led to it.
 import ./closet {
   Child, Closet, Coat, grown_row, handed_down, handing_down_is_undone, handing_down_keeps_tidy,
-  is_tidy,
+  is_corner, is_tidy, taken_back,
 }
 import ./puzzles { Puzzle }
 
-// One turn: the coat that the eldest was given, and the child whose row grew.
+// A forward round hands out cards to reach the picture. A backward one unpicks the picture to reach
+// the closet that the puzzle starts with.
+pub type Direction = forward | backward
+
+// One turn: the coat that the eldest was given, and the child whose row grew. Going backward, it's
+// the coat that the eldest gave up, and the child whose row shrank.
 pub data Step { coat: Coat, child: Child }
 
 pub type Round {
   pub readonly puzzle: Puzzle,
+  pub readonly direction: Direction,
   pub readonly closet: Closet,
   pub readonly steps: List<Step> = [],
 }
-  // The closet is always what the steps so far make of the starting one, whatever was undone.
-  claim is_handed_out(@puzzle.start.rows, @steps, @closet.rows)
+  // The closet always agrees with the steps so far, whatever was undone.
+  claim if @direction == :forward { is_handed_out(@puzzle.start.rows, @steps, @closet.rows) }
+  claim if @direction == :backward { is_unpicked(@puzzle.picture.rows, @steps, @closet.rows) }
   // No card is handed out twice, or without being in the spread.
-  claim every coat: Coat {
-    @steps.count(step => step.coat == coat) <= @puzzle.cards.count_of(coat)
+  claim if @direction == :forward {
+    every coat: Coat {
+      @steps.count(step => step.coat == coat) <= @puzzle.cards.count_of(coat)
+    }
   }
 
-pub fn Round.new(take puzzle: Puzzle) -> Round {
-  claim result.puzzle == puzzle and result.steps.is_empty()
+pub fn Round.new(take puzzle: Puzzle, direction: Direction) -> Round {
+  claim result.puzzle == puzzle and result.direction == direction and result.steps.is_empty()
 
-  Round { closet: puzzle.start, puzzle }
+  Round {
+    closet: if direction == :forward { puzzle.start } else { puzzle.picture },
+    puzzle,
+    direction,
+  }
+}
+
+pub fn Round.goal(self) -> read Closet {
+  if @direction == :forward { @puzzle.picture } else { @puzzle.start }
 }
 
 // Only the closet counts, and not the order that made it.
 pub fn Round.is_solved(self) -> Bool {
-  claim result == (@closet.rows == @puzzle.picture.rows)
+  claim if @direction == :forward { result == (@closet.rows == @puzzle.picture.rows) }
+  claim if @direction == :backward { result == (@closet.rows == @puzzle.start.rows) }
 
-  @closet == @puzzle.picture
+  @closet == @goal()
 }
+
+pub fn Round.turns_left(self) -> Int { @puzzle.cards.size - @steps.size }
 
 pub fn Round.times_used(self, coat: Coat) -> Int { @steps.count(step => step.coat == coat) }
 
 // Returns false, and changes nothing, if no card of that size is left.
 pub fn Round.hand_out(edit self, coat: Coat) -> Bool {
+  require @direction == :forward
   claim result == ((old self).times_used(coat) < @puzzle.cards.count_of(coat))
-  claim @puzzle == old @puzzle
+  claim @puzzle == old @puzzle and @direction == old @direction
   claim if result { @closet.rows == handed_down(old @closet.rows, coat) } else { self == old self }
 
   if @times_used(coat) >= @puzzle.cards.count(card => card == coat) { return false }
@@ -47,16 +68,47 @@ pub fn Round.hand_out(edit self, coat: Coat) -> Bool {
   true
 }
 
+pub fn Round.can_unpick(self, child: Child) -> Bool {
+  @direction == :backward and @turns_left() > 0 and @closet.can_take_back(child)
+}
+
+// Returns false, and changes nothing, if the turns are used up or that row can't have grown last.
+pub fn Round.unpick(edit self, child: Child) -> Bool {
+  require @direction == :backward
+  claim result == ((old @steps).size < @puzzle.cards.size and is_corner(old @closet.rows, child))
+  claim @puzzle == old @puzzle and @direction == old @direction
+  claim if result { @closet.rows == taken_back(old @closet.rows, child) } else { self == old self }
+
+  if not @can_unpick(child) { return false }
+  coat = @closet.take_back(child)
+  @steps.push(Step { coat, child })
+  true
+}
+
 // Returns the step that was undone, or none if there wasn't one.
 pub fn Round.undo(edit self) -> Step? {
   claim result == (old @steps).last()
-  claim @steps == (old @steps)[..max((old @steps).size - 1, 0)] and @puzzle == old @puzzle
+  claim @steps == (old @steps)[..max((old @steps).size - 1, 0)]
+  claim @puzzle == old @puzzle and @direction == old @direction
 
   step = try @steps.pop()
-  proof handing_out_keeps_tidy(@puzzle.start.rows, @steps)
-  proof handing_down_is_undone(after_handing_out(@puzzle.start.rows, @steps), step.coat)
-  _ = @closet.take_back(step.child)
+  match @direction {
+    :forward => {
+      proof handing_out_keeps_tidy(@puzzle.start.rows, @steps)
+      proof handing_down_is_undone(after_handing_out(@puzzle.start.rows, @steps), step.coat)
+      _ = @closet.take_back(step.child)
+    }
+    :backward => _ = @closet.hand_down(step.coat)
+  }
+
   step
+}
+
+// Handing out the coats that came back, latest first, makes the picture again.
+spec fn is_unpicked(picture: [[Coat]], steps: [Step], rows: [[Coat]]) -> Bool {
+  last = steps.last() else return rows == picture
+  last.child == grown_row(rows, last.coat)
+    and is_unpicked(picture, steps[..steps.size - 1], handed_down(rows, last.coat))
 }
 
 spec fn after_handing_out(start: [[Coat]], steps: [Step]) -> [[Coat]] {

@@ -1,6 +1,8 @@
 import ./orders { every_order }
 
-fn round_of(hung: [Coat], answer: [Coat]) -> Round { Round(Puzzle("", "", hung, answer)) }
+fn round_of(hung: [Coat], answer: [Coat], direction: Direction = :forward) -> Round {
+  Round(Puzzle("", "", hung, answer), direction)
+}
 
 test "each card can be handed out once" {
   var round = round_of([], [4, 4, 2])
@@ -37,4 +39,31 @@ test "undo goes back through every earlier round" (hung: List<Coat>, order: List
   expect round.is_solved()
   for expected in reverse earlier { expect round.undo() is not none and round == expected }
   expect round.undo() is none
+}
+
+test "a row that can't have grown last can't be unpicked" {
+  var round = round_of([], [6, 3], :backward)
+  expect not round.unpick(0) and not round.unpick(2)
+  expect round == round_of([], [6, 3], :backward)
+}
+
+test "unpicking can end at the wrong closet, and goes no further" {
+  var round = round_of([3, 1, 6], [9, 7, 5], :backward)
+  expect round.unpick(0) and round.unpick(2) and round.unpick(1)
+  expect not round.is_solved() and not round.unpick(0)
+}
+
+test "unpicking retraces any forward round" (hung: List<Coat>, order: List<Coat>) {
+  var forward = round_of(hung, order), backward = round_of(hung, order, :backward)
+  for coat in order { expect forward.hand_out(coat) }
+
+  var earlier = List<Round>()
+  while forward.undo() is some(step) {
+    earlier.push(backward)
+    expect backward.unpick(step.child)
+    expect backward.closet == forward.closet and backward.steps.last() == step
+  }
+
+  expect backward.is_solved()
+  for expected in reverse earlier { expect backward.undo() is not none and backward == expected }
 }

@@ -21,3 +21,7 @@
 ## Other rules
 - A coat of the same size isn't larger, so it stays where it is.
 - The family never runs out: a coat that the youngest passes down starts a row for another child.
+- Going backward, a child can give a coat back only while they have more than the next child, and
+  there are as many steps as the puzzle has cards.
+- Leaving a puzzle or changing direction keeps the round as it stood. Restarting keeps its badge.
+- In a window smaller than 80 by 24, no key works but those that quit.

@@ -1,48 +1,79 @@
 // The state of the game, and what the player can do to it. This module knows nothing about keys or
 // the screen.
-import ./closet { Coat }
+import ./closet { Child, Coat }
+import ./family
 import ./puzzles
-import ./round { Round }
+import ./round { Direction, Round }
 
 pub type App {
-  // There's a round for each puzzle, so that looking at another puzzle loses nothing.
-  rounds: List<Round>,
   pub readonly puzzle_index: Size = 0,
-  // The puzzles that have been solved, even if they've been restarted since.
-  solved: Set<Size> = Set(),
+  pub readonly round: Round,
+  // The rounds that the player has left, so that looking at another loses nothing.
+  set_aside: Map<(Size, Direction), Round> = Map(),
+  // The rounds that have been solved, even if they've been restarted since.
+  solved: Set<(Size, Direction)> = Set(),
   // What came of the last key.
   pub readonly message: Text = "",
-} where puzzle_index < rounds.size
-
-pub fn App.new() -> App {
-  App { rounds: puzzles.all.map(puzzle => Round(puzzle, :forward)) }
 }
 
-pub fn App.round(self) -> read Round { @rounds[@puzzle_index] }
+pub fn App.new() -> App { App { round: Round(puzzles.all[0], :forward) } }
 
-pub fn App.has_solved(self, puzzle_index: Size) -> Bool { @solved.has(puzzle_index) }
+pub fn App.has_solved(self, puzzle_index: Size, direction: Direction) -> Bool {
+  @solved.has((puzzle_index, direction))
+}
 
 pub fn App.hand_out(edit self, coat: Coat) {
-  if not @rounds[@puzzle_index].hand_out(coat) {
+  if @round.direction == :backward {
+    @message = "Going backward, you choose a child. Press Tab to hand out cards."
+  } else if @round.hand_out(coat) {
+    @finish_turn()
+  } else {
     @message = "There's no {coat} on the table."
-    return
   }
+}
 
+pub fn App.unpick(edit self, child: Child) {
+  name = family.name(child)
+  if @round.direction == :forward {
+    @message = "New coats always go to Ada. Press Tab to unpick the picture."
+  } else if @round.unpick(child) {
+    @finish_turn()
+  } else if @round.turns_left() == 0 {
+    @message = "All the cards are back on the table."
+  } else if child >= @round.closet.rows.size {
+    @message = "{name} has no coats."
+  } else {
+    @message = "{name} can't have fewer coats than {family.name(child + 1)}."
+  }
+}
+
+fn App.finish_turn(edit self) {
   @message = ""
-  if @round().is_solved() { @solved.add(@puzzle_index) }
+  if @round.is_solved() { @solved.add((@puzzle_index, @round.direction)) }
 }
 
 pub fn App.undo(edit self) {
-  @message = if @rounds[@puzzle_index].undo() is none { "There's nothing to undo." } else { "" }
+  @message = if @round.undo() is none { "There's nothing to undo." } else { "" }
 }
 
 pub fn App.restart(edit self) {
-  @rounds[@puzzle_index] = Round(@round().puzzle, :forward)
+  @round = Round(@round.puzzle, @round.direction)
   @message = ""
 }
 
 // The first puzzle follows the last.
 pub fn App.change_puzzle(edit self, offset: Int) {
-  @puzzle_index = (@puzzle_index + offset).floor_mod(puzzles.all.size)
+  @go_to((@puzzle_index + offset).floor_mod(puzzles.all.size), @round.direction)
+}
+
+pub fn App.turn_around(edit self) {
+  @go_to(@puzzle_index, if @round.direction == :forward { :backward } else { :forward })
+}
+
+fn App.go_to(edit self, puzzle_index: Size, direction: Direction) {
+  @set_aside[(@puzzle_index, @round.direction)] = @round
+  @round = @set_aside.swap_remove((puzzle_index, direction))
+    else Round(puzzles.all[puzzle_index], direction)
+  @puzzle_index = puzzle_index
   @message = ""
 }

@@ -2,15 +2,10 @@
 import extra/tui { Frame, Style }
 import ./closet { Child, Closet, Coat }
 import ./coat_art { Look, draw_coat }
-
-// Each coat hangs below a smaller one and there are nine sizes, so nine children are enough.
-pub const names: List<Text> = ["Ada", "Ben", "Cleo", "Dev", "Eli", "Fay", "Gus", "Hal", "Ivy"]
+import ./family
 
 // The turn on which a child's row grew.
 pub data PencilMark { child: Child, turn: Int }
-
-// No picture has more children than this. The others appear only if a coat reaches them.
-const usual_family = 4
 
 const top = 7
 const height = 12
@@ -27,9 +22,9 @@ const pencil = Style { dim: true, italic: true }
 pub data Layout { children: Size, row_height: Int, look: Look }
 
 pub fn Layout.fitting(closet: Closet) -> Layout {
-  children = max(closet.rows.size, usual_family)
+  children = max(closet.rows.size, family.usual_size)
   longest = closet.rows.map(row => row.size).max() else 0
-  look: Look = if children > usual_family or longest * Look.small.pitch > rail_width {
+  look: Look = if children > family.usual_size or longest * Look.small.pitch > rail_width {
     :tag
   } else if longest * Look.large.pitch > rail_width {
     :small
@@ -47,7 +42,7 @@ pub fn draw_doorframe(edit frame: Frame, layout: Layout, marks: [PencilMark]) {
   frame.put(1, top - 1, "▄".repeat(doorframe_x + 1), wood)
   for y in top..=top + height { frame.put(doorframe_x, y, "██", wood) }
   for child in 0..layout.children {
-    frame.put(1, layout.line(child), names[child], Style { bold: true })
+    frame.put(1, layout.line(child), family.name(child), Style { bold: true })
     turns = marks.filter(mark => mark.child == child).map(mark => "{mark.turn}─").join("")
     frame.put(doorframe_x - turns.char_count(), layout.line(child), turns, pencil)
   }
@@ -81,7 +76,7 @@ pub fn draw_picture(
   frame.put(picture_x, top + height, "╚{"═".repeat(inside)}╝", wood)
   frame.put(picture_x + 2, top - 1, " {title} ", Style { bold: true })
 
-  look: Look = if layout.children > usual_family { :tag } else { :small }
+  look: Look = if layout.children > family.usual_size { :tag } else { :small }
   for child, row in picture.rows {
     y = layout.line(child)
     for column, coat in row {

@@ -38,7 +38,8 @@ test "the longest row and the largest family fit" {
 
 test "every puzzle fits" {
   for puzzle in puzzles.all {
-    expect puzzle.picture.rows.flatten().size <= 11 and puzzle.picture.rows.size <= usual_family
+    expect puzzle.picture.rows.flatten().size <= 11
+      and puzzle.picture.rows.size <= family.usual_size
     lines = drawn(puzzle.start, puzzle.picture, [])
     expect coats_between(lines, picture_x + 1, picture_x + picture_width - 1) == puzzle.picture.rows
   }

@@ -2,9 +2,10 @@
 import extra/tui { Frame, Run, Style }
 import ./app { App }
 import ./coat_art { draw_card, draw_card_space }
+import ./family
 import ./hallway { Layout, PencilMark }
 import ./puzzles
-import ./round { Round }
+import ./round { Direction, Round }
 
 pub const columns = 80
 pub const rows = 24
@@ -13,43 +14,63 @@ const cards_x = 23
 const cards_y = 3
 const card_pitch = 6
 
+const backward_story =
+  "Backward: a child's last coat goes up a row, and bumps the next smaller one."
+
 const plain = Style {}
 const bold = Style { bold: true }
 const dim = Style { dim: true }
+const warning = Style { color: :yellow }
 const success = Style { color: :green, bold: true }
 
 pub fn draw(app: App) -> Frame {
   var frame = Frame.new((columns, rows))
-  round = app.round()
+  round = app.round
   draw_heading(edit frame, app)
-  draw_cards(edit frame, round)
+  match round.direction {
+    :forward => draw_spread(edit frame, round)
+    :backward => draw_returned_cards(edit frame, round)
+  }
 
   layout = Layout.fitting(round.closet)
   hallway.draw_doorframe(edit frame, layout, pencil_marks(round))
   hallway.draw_rails(edit frame, layout, round.closet.rows)
-  hallway.draw_picture(edit frame, layout, "The picture", round.puzzle.picture, round.closet.rows)
+  title = if round.direction == :forward { "The picture" } else { "How it began" }
+  hallway.draw_picture(edit frame, layout, title, round.goal(), round.closet.rows)
 
   frame.put(1, 20, app.message, plain)
-  frame.put_row(1, 21, [status(app)])
-  draw_key_help(edit frame)
+  frame.put_row(1, 21, [status(round)])
+  draw_key_help(edit frame, round.direction)
   frame
 }
 
 fn draw_heading(edit frame: Frame, app: App) {
-  puzzle = app.round().puzzle
+  puzzle = app.round.puzzle
   frame.put(1, 0, "The Hand Me Down Game · ", dim)
   frame.append("{app.puzzle_index + 1}. {puzzle.title}", bold)
-  frame.put(1, 1, puzzle.story, plain)
+  frame.put(
+    1,
+    1,
+    if app.round.direction == :forward { puzzle.story } else { backward_story },
+    plain,
+  )
 
   for index in 0..puzzles.all.size {
-    is_solved = app.has_solved(index)
-    style = Style { ..if is_solved { success } else { dim }, reverse: index == app.puzzle_index }
-    frame.put(columns - 1 - puzzles.all.size + index, 0, if is_solved { "●" } else { "○" }, style)
+    badge = progress_badge(app.has_solved(index, :forward), app.has_solved(index, :backward))
+    style = Style { ..if badge == "○" { dim } else { success }, reverse: index == app.puzzle_index }
+    frame.put(columns - 1 - puzzles.all.size + index, 0, badge, style)
   }
 }
 
+table progress_badge(solved_forward: Bool, solved_backward: Bool) -> Str {
+  false | false => "○"
+  true  | false => "◐"
+  false | true  => "◑"
+  true  | true  => "●"
+}
+
 // A card keeps its place on the table, so the others don't shift when it's handed out.
-fn draw_cards(edit frame: Frame, round: Round) {
+fn draw_spread(edit frame: Frame, round: Round) {
   frame.put(1, cards_y, "Cards to hand out", bold)
   if not round.steps.is_empty() {
     frame.put(1, cards_y + 1, "So far {round.steps.map(step => "{step.coat}").join(" ")}", dim)
@@ -66,26 +87,62 @@ fn draw_cards(edit frame: Frame, round: Round) {
   }
 }
 
-fn pencil_marks(round: Round) -> List<PencilMark> {
-  List.filled_by(round.steps.size, at => PencilMark { child: round.steps[at].child, turn: at + 1 })
-}
-
-fn status(app: App) -> Run {
-  round = app.round()
-  if round.is_solved() {
-    Run { text: "Just like the picture! Press Enter for the next puzzle.", style: success }
-  } else if round.steps.size == round.puzzle.cards.size {
-    Run {
-      text: "That's every card, but it isn't the picture. Undo, or restart.",
-      style: Style { color: :yellow },
+// The cards fill up from the right, so they read in the order in which they were handed out.
+fn draw_returned_cards(edit frame: Frame, round: Round) {
+  frame.put(1, cards_y, "Cards taken back", bold)
+  frame.put(1, cards_y + 1, "Last one first", dim)
+  for place in 0..round.puzzle.cards.size {
+    x = cards_x + place * card_pitch
+    match round.steps.get(round.puzzle.cards.size - 1 - place) {
+      some(step) => draw_card(edit frame, x, cards_y, step.coat)
+      none => draw_card_space(edit frame, x, cards_y)
     }
-  } else {
-    Run { text: "Press a card's number to give that coat to Ada.", style: dim }
   }
 }
 
-fn draw_key_help(edit frame: Frame) {
-  keys = [("u", "undo"), ("r", "restart"), ("←→", "puzzle"), ("q", "quit")]
+// A backward round works out the same marks as a forward one, starting from the last.
+fn pencil_marks(round: Round) -> List<PencilMark> {
+  marks = List.filled_by(round.steps.size, at => {
+    turn = if round.direction == :forward { at + 1 } else { round.puzzle.cards.size - at }
+    PencilMark { child: round.steps[at].child, turn }
+  })
+
+  marks.sorted_by(mark => mark.turn)
+}
+
+fn status(round: Round) -> Run {
+  if round.is_solved() {
+    cheer = if round.direction == :forward { "Just like the picture!" } else { "Just as it began!" }
+    return Run { text: "{cheer} Press Enter for the next puzzle.", style: success }
+  }
+
+  if round.turns_left() == 0 {
+    goal = if round.direction == :forward { "the picture" } else { "how it began" }
+    return Run { text: "That's every card, but it isn't {goal}. Undo, or restart.", style: warning }
+  }
+
+  if round.direction == :forward {
+    return Run { text: "Press a card's number to give that coat to Ada.", style: dim }
+  }
+
+  var choices = List<Text>()
+  for child in 0..round.closet.rows.size {
+    if round.can_unpick(child) {
+      choices.push("{family.initial(child)} for {family.name(child)}")
+    }
+  }
+
+  Run { text: "Whose last coat goes back? Press {choices.join(", ")}.", style: dim }
+}
+
+fn draw_key_help(edit frame: Frame, direction: Direction) {
+  keys = [
+    ("Tab", if direction == :forward { "backward" } else { "forward" }),
+    ("u", "undo"),
+    ("r", "restart"),
+    ("←→", "puzzle"),
+    ("q", "quit"),
+  ]
   frame.put(0, rows - 1, " ", plain)
   for (key, action) in keys {
     frame.append(key, bold)

@@ -2,6 +2,7 @@
 import extra/term_ui as ui
 import extra/tui { Frame }
 import ./app { App }
+import ./family
 import ./stage
 
 // This runs again after every key or timer, so it changes the state only inside a handler.
@@ -25,11 +26,16 @@ fn handle_keys(edit app: App) {
     if ui.is_pressed(:char(Char(u8('0' + coat)))) { app.hand_out(coat) }
   }
 
+  for child in 0..family.usual_size {
+    if ui.is_pressed(:char(family.initial(child))) { app.unpick(child) }
+  }
+
+  if ui.is_pressed(:tab) { app.turn_around() }
   if ui.is_pressed(:char('u')) or ui.is_pressed(:backspace) { app.undo() }
   if ui.is_pressed(:char('r')) { app.restart() }
   if ui.is_pressed(:right) { app.change_puzzle(1) }
   if ui.is_pressed(:left) { app.change_puzzle(-1) }
-  if app.round().is_solved() and ui.is_pressed(:enter) { app.change_puzzle(1) }
+  if app.round.is_solved() and ui.is_pressed(:enter) { app.change_puzzle(1) }
 }
 
 // While the window is shrinking, the frame can be smaller than the game for a pass.

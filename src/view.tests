@@ -52,7 +52,7 @@ test "Enter goes on only once the puzzle is solved" {
 test "looking at another puzzle loses nothing" {
   expect screen_after(left).contains("{puzzles.all.size}. The long winter")
   expect screen_after("6" + left + right).contains("So far 6")
-  expect screen_after("63r").contains("●○○○○○○○○○○○")
+  expect screen_after("63r").contains("◐○○○○○○○○○○○")
 }
 
 test "a small window asks for more room, and takes no moves until it has it" {
@@ -61,4 +61,32 @@ test "a small window asks for more room, and takes no moves until it has it" {
   expect game.press("6").contains("at least 80 by 24")
   game.session.resize((80, 24))
   expect game.press("") == screen_after("")
+}
+
+test "Tab unpicks the picture, and Tab again resumes the forward round" {
+  expect screen_after("\t").contains("Whose last coat goes back? Press b for Ben.")
+  expect screen_after("\tba").contains("Just as it began!")
+  expect screen_after("\tba").contains("│▐6▌│ │▐3▌│")
+  expect screen_after("6\tb\t") == screen_after("6")
+  expect screen_after("63\tba").contains("●○○○○○○○○○○○")
+}
+
+test "a backward round can be undone, restarted and lost" {
+  // Only the badge that was earned on the way remains.
+  expect screen_after("\tbauu").replace("◑", "○") == screen_after("\t")
+  expect screen_after("\tbr") == screen_after("\t")
+  expect screen_after(right.repeat(4) + "\tacb").contains("it isn't how it began")
+}
+
+test "a step that can't be taken says why" {
+  expect screen_after("\ta").contains("Ada can't have fewer coats than Ben.")
+  expect screen_after("\tc").contains("Cleo has no coats.")
+  expect screen_after("\tbaa").contains("All the cards are back on the table.")
+  expect screen_after("\t6").contains("Going backward, you choose a child.")
+  expect screen_after("a").contains("New coats always go to Ada.")
+}
+
+test "both directions leave the same pencil marks" {
+  screen = screen_after(right + each("528", "\taba"))
+  expect screen.contains("Ada            1─3─██") and screen.contains("Ben              2─██")
 }

@@ -2,6 +2,7 @@
 // the screen.
 import ./closet { Child, Coat }
 import ./family
+import ./hints
 import ./puzzles
 import ./round { Direction, Round }
 
@@ -59,6 +60,15 @@ pub fn App.undo(edit self) {
 pub fn App.restart(edit self) {
   @round = Round(@round.puzzle, @round.direction)
   @message = ""
+}
+
+pub fn App.ask_for_hint(edit self) {
+  @message = match hints.next_step(@round) {
+    some(step) if @round.direction == :forward => "Hint: hand out the {step.coat} next."
+    some(step) => "Hint: take back {family.name(step.child)}'s last coat."
+    none if @round.is_solved() => "You don't need a hint. It's done!"
+    none => "Hint: there's no way from here. Undo a step, and ask again."
+  }
 }
 
 // The first puzzle follows the last.

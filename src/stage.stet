@@ -140,6 +140,7 @@ fn draw_key_help(edit frame: Frame, direction: Direction) {
     ("Tab", if direction == :forward { "backward" } else { "forward" }),
     ("u", "undo"),
     ("r", "restart"),
+    ("h", "hint"),
     ("←→", "puzzle"),
     ("q", "quit"),
   ]

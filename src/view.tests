@@ -90,3 +90,25 @@ test "both directions leave the same pencil marks" {
   screen = screen_after(right + each("528", "\taba"))
   expect screen.contains("Ada            1─3─██") and screen.contains("Ben              2─██")
 }
+
+test "h names a good step, or says that there's none" {
+  expect screen_after("h").contains("Hint: hand out the 6 next.")
+  expect screen_after("\th").contains("Hint: take back Ben's last coat.")
+  expect screen_after("3h").contains("Hint: there's no way from here.")
+  expect screen_after("63h").contains("You don't need a hint.")
+}
+
+test "following the hints wins every puzzle in both directions" {
+  var game = Game {}
+  for _ in 0..2 * puzzles.all.size {
+    for _ in game.app.round.puzzle.cards {
+      screen = game.press("h")
+      hint = screen.cut_text("hand out the ").1 else screen.cut_text("take back ").1
+      _ = game.press((hint else panic("there's no hint")).first_bytes(1).lower_ascii())
+    }
+
+    _ = game.press(if game.app.puzzle_index == puzzles.all.size - 1 { "\r\t" } else { "\r" })
+  }
+
+  expect game.press("").contains("●".repeat(puzzles.all.size))
+}

@@ -2,6 +2,7 @@
 // the screen.
 import ./closet { Child, Coat }
 import ./family
+import ./flight { Flight, Way }
 import ./hints
 import ./puzzles
 import ./round { Direction, Round }
@@ -15,6 +16,8 @@ pub type App {
   solved: Set<(Size, Direction)> = Set(),
   // What came of the last key.
   pub readonly message: Text = "",
+  // The last step, until it has been shown.
+  pub readonly flight: Flight? = none,
 }
 
 pub fn App.new() -> App { App { round: Round(puzzles.all[0], :forward) } }
@@ -49,17 +52,47 @@ pub fn App.unpick(edit self, child: Child) {
 }
 
 fn App.finish_turn(edit self) {
-  @message = ""
+  @show(flight_of_last_step(@round, if @round.direction == :forward { :down } else { :up }))
   if @round.is_solved() { @solved.add((@puzzle_index, @round.direction)) }
 }
 
 pub fn App.undo(edit self) {
-  @message = if @round.undo() is none { "There's nothing to undo." } else { "" }
+  if @round.steps.is_empty() {
+    @message = "There's nothing to undo."
+    return
+  }
+
+  @show(flight_of_last_step(@round, if @round.direction == :forward { :up } else { :down }))
+  _ = @round.undo()
+}
+
+fn App.show(edit self, take flight: Flight) {
+  @message = flight.summary()
+  @flight = flight
+}
+
+pub fn App.advance_flight(edit self) {
+  edit flight = @flight else return
+  flight.advance()
+  if flight.has_landed() { @flight = none }
+}
+
+fn flight_of_last_step(round: Round, way: Way) -> Flight {
+  step = round.steps.last() else panic("the round has a step")
+  if round.direction == :backward {
+    return Flight(round.closet, step.coat, round.turns_left(), way)
+  }
+
+  var earlier = copy round
+  _ = earlier.undo()
+  card_place = round.puzzle.cards.count(card => card < step.coat) + earlier.times_used(step.coat)
+  Flight(earlier.closet, step.coat, card_place, way)
 }
 
 pub fn App.restart(edit self) {
   @round = Round(@round.puzzle, @round.direction)
   @message = ""
+  @flight = none
 }
 
 pub fn App.ask_for_hint(edit self) {
@@ -86,4 +119,5 @@ fn App.go_to(edit self, puzzle_index: Size, direction: Direction) {
     else Round(puzzles.all[puzzle_index], direction)
   @puzzle_index = puzzle_index
   @message = ""
+  @flight = none
 }

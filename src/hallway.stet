@@ -38,6 +38,11 @@ pub fn Layout.fitting(closet: Closet) -> Layout {
 // The line that has this child's name and the numbers of their coats.
 fn Layout.line(self, child: Child) -> Int { top + child * @row_height + @row_height / 2 }
 
+// The top left corner of a coat that hangs at this place.
+pub fn Layout.hook(self, child: Child, column: Size) -> (Int, Int) {
+  (rail_x + column * @look.pitch + Int(@look != :tag), @line(child))
+}
+
 pub fn draw_doorframe(edit frame: Frame, layout: Layout, marks: [PencilMark]) {
   frame.put(1, top - 1, "▄".repeat(doorframe_x + 1), wood)
   for y in top..=top + height { frame.put(doorframe_x, y, "██", wood) }
@@ -54,7 +59,7 @@ pub fn draw_rails(edit frame: Frame, layout: Layout, rows: [List<Coat>]) {
     if layout.row_height > 1 { frame.put(rail_x, y - 1, "━".repeat(rail_width), wood) }
     if rows.get(child) is some(row) {
       for column, coat in row {
-        x = rail_x + column * layout.look.pitch + Int(layout.look != :tag)
+        (x, _) = layout.hook(child, column)
         if layout.row_height > 1 { frame.put(x + layout.look.middle, y - 1, "┯", wood) }
         draw_coat(edit frame, x, y, coat, layout.look)
       }

@@ -1,8 +1,9 @@
 // Draws the whole game on a frame of a fixed size.
 import extra/tui { Frame, Run, Style }
 import ./app { App }
-import ./coat_art { draw_card, draw_card_space }
+import ./coat_art { draw_card, draw_card_space, draw_coat }
 import ./family
+import ./flight { Flight, ticks_per_leg }
 import ./hallway { Layout, PencilMark }
 import ./puzzles
 import ./round { Direction, Round }
@@ -32,12 +33,7 @@ pub fn draw(app: App) -> Frame {
     :backward => draw_returned_cards(edit frame, round)
   }
 
-  layout = Layout.fitting(round.closet)
-  hallway.draw_doorframe(edit frame, layout, pencil_marks(round))
-  hallway.draw_rails(edit frame, layout, round.closet.rows)
-  title = if round.direction == :forward { "The picture" } else { "How it began" }
-  hallway.draw_picture(edit frame, layout, title, round.goal(), round.closet.rows)
-
+  draw_hallway(edit frame, round, app.flight)
   frame.put(1, 20, app.message, plain)
   frame.put_row(1, 21, [status(round)])
   draw_key_help(edit frame, round.direction)
@@ -67,6 +63,34 @@ table progress_badge(solved_forward: Bool, solved_backward: Bool) -> Str {
   true  | false => "◐"
   false | true  => "◑"
   true  | true  => "●"
+}
+
+fn draw_hallway(edit frame: Frame, round: Round, flight: Flight?) {
+  layout = Layout.fitting(flight?.later else round.closet)
+  hanging = flight?.hanging() else round.closet.rows
+  title = if round.direction == :forward { "The picture" } else { "How it began" }
+  hallway.draw_doorframe(edit frame, layout, pencil_marks(round))
+  hallway.draw_rails(edit frame, layout, hanging)
+  hallway.draw_picture(edit frame, layout, title, round.goal(), hanging)
+  if flight is some(current) { draw_coat_in_the_air(edit frame, layout, current) }
+}
+
+fn draw_coat_in_the_air(edit frame: Frame, layout: Layout, flight: Flight) {
+  card_x = cards_x + flight.card_place * card_pitch
+  draw_card_space(edit frame, card_x, cards_y)
+
+  (child, ticks) = flight.position()
+  stop = flight.stops[child]
+  (from_x, from_y) = if child == 0 {
+    (card_x, cards_y + 1)
+  } else {
+    layout.hook(child - 1, flight.stops[child - 1].column)
+  }
+
+  (to_x, to_y) = layout.hook(child, stop.column)
+  x = from_x + (to_x - from_x) * ticks / (ticks_per_leg - 1)
+  y = from_y + (to_y - from_y) * ticks / (ticks_per_leg - 1)
+  draw_coat(edit frame, x, y, stop.coat, layout.look)
 }
 
 // A card keeps its place on the table, so the others don't shift when it's handed out.

@@ -5,6 +5,8 @@ import ./app { App }
 import ./family
 import ./stage
 
+const flight_tick = 35ms
+
 // This runs again after every key or timer, so it changes the state only inside a handler.
 pub fn show(edit app: App) {
   ui.with_size((columns, rows) => {
@@ -14,6 +16,7 @@ pub fn show(edit app: App) {
       )
     } else {
       handle_keys(edit app)
+      if app.flight is not none and ui.every("flight", flight_tick) { app.advance_flight() }
       ui.canvas((edit frame) => draw_centered(edit frame, stage.draw(app)))
     }
   })

@@ -7,11 +7,19 @@ const right = "\x1b[C"
 
 type Game { app: App = App.new(), session: ui.Session = ui.Session.new((80, 24)) }
 
-// Returns the text on the screen after these keys.
-fn Game.press(edit self, keys: Str) -> Text {
-  @session.send_keys(keys)
+fn Game.screen(edit self) -> Text {
   edit app = @app
   @session.render((edit provider) => with ui.View = edit provider { show(edit app) }).text()
+}
+
+// Returns the text on the screen after these keys, once the coats have stopped moving.
+fn Game.press(edit self, keys: Str) -> Text {
+  @session.send_keys(keys)
+  loop {
+    screen = @screen()
+    wait = @session.next_timeout() else return screen
+    @session.advance(wait)
+  }
 }
 
 fn screen_after(keys: Str) -> Text {
@@ -67,13 +75,14 @@ test "Tab unpicks the picture, and Tab again resumes the forward round" {
   expect screen_after("\t").contains("Whose last coat goes back? Press b for Ben.")
   expect screen_after("\tba").contains("Just as it began!")
   expect screen_after("\tba").contains("│▐6▌│ │▐3▌│")
-  expect screen_after("6\tb\t") == screen_after("6")
+  expect screen_after("6\tb\t") == screen_after("6").replace(" Ada gets 6.", "")
   expect screen_after("63\tba").contains("●○○○○○○○○○○○")
 }
 
 test "a backward round can be undone, restarted and lost" {
-  // Only the badge that was earned on the way remains.
-  expect screen_after("\tbauu").replace("◑", "○") == screen_after("\t")
+  // Only the badge that was earned on the way remains, with the account of the last undo.
+  undone = screen_after("\tbauu")
+  expect undone.replace("◑", "○").replace(" Ada gets 3, Ben 6.", "") == screen_after("\t")
   expect screen_after("\tbr") == screen_after("\t")
   expect screen_after(right.repeat(4) + "\tacb").contains("it isn't how it began")
 }
@@ -111,4 +120,35 @@ test "following the hints wins every puzzle in both directions" {
   }
 
   expect game.press("").contains("●".repeat(puzzles.all.size))
+}
+
+test "a displaced coat is seen on its way to the next child" {
+  var game = Game {}, lines_with_the_six = List<Int>()
+  _ = game.press("6")
+  game.session.send_keys("3")
+  for _ in 0..20 {
+    line = game.screen().lines().find_where(line => line.contains("▟█6█▙"))
+    if line is some(y) { lines_with_the_six.push_unique(y) }
+    game.session.advance(flight_tick)
+  }
+
+  expect lines_with_the_six == [8, 9, 10, 11] and game.app.flight is none
+}
+
+// A panic in the view fails this too, since a Session doesn't catch it.
+test "keys that interrupt a flight do the same as keys that wait for it" (choices: List<u8>) {
+  var hurried = Game {}, patient = Game {}
+  _ = hurried.screen()
+  for choice in choices.first_items(25) {
+    events = hurried.session.active_events()
+    event = events[choice % events.size]
+    if event is :key(:char('q'), _) { continue }
+    hurried.session.send_event(event)
+    hurried.session.advance(flight_tick)
+    _ = hurried.screen()
+    patient.session.send_event(event)
+    _ = patient.press("")
+  }
+
+  expect hurried.press("") == patient.press("")
 }

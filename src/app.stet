@@ -18,6 +18,7 @@ pub type App {
   pub readonly message: Text = "",
   // The last step, until it has been shown.
   pub readonly flight: Flight? = none,
+  pub is_showing_rules: Bool = false,
 }
 
 pub fn App.new() -> App { App { round: Round(puzzles.all[0], :forward) } }

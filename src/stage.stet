@@ -166,6 +166,7 @@ fn draw_key_help(edit frame: Frame, direction: Direction) {
     ("r", "restart"),
     ("h", "hint"),
     ("←→", "puzzle"),
+    ("?", "rules"),
     ("q", "quit"),
   ]
   frame.put(0, rows - 1, " ", plain)

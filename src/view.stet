@@ -7,6 +7,14 @@ import ./stage
 
 const flight_tick = 35ms
 
+const rules = """
+  Hand out the cards in an order that makes the closet match the picture. Any order that gets there wins.
+
+  A new coat goes to Ada, the eldest. It displaces the smallest larger coat in her row, which passes to Ben in the same way, and so on down the family. A coat with no larger one to displace joins the end of the row, and that turn is penciled on the doorframe.
+
+  Tab turns the puzzle around, so that you unpick the picture. Choose a child who has more coats than the next one. Their last coat goes up a row and displaces the largest smaller coat, and so on until Ada gives one back. Try to leave the closet as it began.
+  """
+
 // This runs again after every key or timer, so it changes the state only inside a handler.
 pub fn show(edit app: App) {
   ui.with_size((columns, rows) => {
@@ -18,6 +26,7 @@ pub fn show(edit app: App) {
       handle_keys(edit app)
       if app.flight is not none and ui.every("flight", flight_tick) { app.advance_flight() }
       ui.canvas((edit frame) => draw_centered(edit frame, stage.draw(app)))
+      if app.is_showing_rules { rules_dialog(edit app) }
     }
   })
 
@@ -37,9 +46,25 @@ fn handle_keys(edit app: App) {
   if ui.is_pressed(:char('u')) or ui.is_pressed(:backspace) { app.undo() }
   if ui.is_pressed(:char('r')) { app.restart() }
   if ui.is_pressed(:char('h')) { app.ask_for_hint() }
+  if ui.is_pressed(:char('?')) { app.is_showing_rules = true }
   if ui.is_pressed(:right) { app.change_puzzle(1) }
   if ui.is_pressed(:left) { app.change_puzzle(-1) }
   if app.round.is_solved() and ui.is_pressed(:enter) { app.change_puzzle(1) }
+}
+
+fn rules_dialog(edit app: App) {
+  ui.dialog("rules", "How to play", width: :fixed(68), () => {
+    ui.text(rules)
+    ui.label("")
+    ui.key_help()
+    if ui.is_pressed(:enter, help: "back to the game")
+        or ui.is_pressed(:escape)
+        or ui.is_pressed(:char('?')) {
+      app.is_showing_rules = false
+    }
+
+    if ui.is_pressed(:char('q'), help: "quit") { ui.quit() }
+  })
 }
 
 // While the window is shrinking, the frame can be smaller than the game for a pass.

@@ -152,3 +152,15 @@ test "keys that interrupt a flight do the same as keys that wait for it" (choice
 
   expect hurried.press("") == patient.press("")
 }
+
+test "? shows all of the rules, and the game waits until they're closed" {
+  expect screen_after("?").contains("How to play") and screen_after("?").contains("began.")
+  expect screen_after("?6" + each("\r", "\x1b", "?")) == screen_after("")
+}
+
+test "q quits from the game, the rules and a small window" {
+  var game = Game {}
+  game.session.resize(each((80, 24), (10, 2), (0, 0)))
+  _ = game.press(each("q", "?q"))
+  expect game.session.has_quit()
+}

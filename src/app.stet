@@ -27,6 +27,10 @@ pub fn App.has_solved(self, puzzle_index: Size, direction: Direction) -> Bool {
   @solved.has((puzzle_index, direction))
 }
 
+pub fn App.has_solved_all(self, direction: Direction) -> Bool {
+  @solved.count(((_, solved_direction)) => solved_direction == direction) == puzzles.all.size
+}
+
 pub fn App.hand_out(edit self, coat: Coat) {
   if @round.direction == :backward {
     @message = "Going backward, you choose a child. Press Tab to hand out cards."

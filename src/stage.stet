@@ -35,7 +35,7 @@ pub fn draw(app: App) -> Frame {
 
   draw_hallway(edit frame, round, app.flight)
   frame.put(1, 20, app.message, plain)
-  frame.put_row(1, 21, [status(round)])
+  frame.put_row(1, 21, [status(app)])
   draw_key_help(edit frame, round.direction)
   frame
 }
@@ -134,10 +134,15 @@ fn pencil_marks(round: Round) -> List<PencilMark> {
   marks.sorted_by(mark => mark.turn)
 }
 
-fn status(round: Round) -> Run {
+fn status(app: App) -> Run {
+  round = app.round
   if round.is_solved() {
     cheer = if round.direction == :forward { "Just like the picture!" } else { "Just as it began!" }
-    return Run { text: "{cheer} Press Enter for the next puzzle.", style: success }
+    next = what_is_next(
+      app.has_solved_all(round.direction),
+      app.has_solved_all(:forward) and app.has_solved_all(:backward),
+    )
+    return Run { text: "{cheer} {next}", style: success }
   }
 
   if round.turns_left() == 0 {
@@ -157,6 +162,12 @@ fn status(round: Round) -> Run {
   }
 
   Run { text: "Whose last coat goes back? Press {choices.join(", ")}.", style: dim }
+}
+
+table what_is_next(solved_all_this_way: Bool, solved_all_both_ways: Bool) -> Str {
+  _     | true => "That's every puzzle, both ways. Everyone is warm."
+  true  | _    => "That's all of them. Press Tab to try the other way."
+  false | _    => "Press Enter for the next puzzle."
 }
 
 fn draw_key_help(edit frame: Frame, direction: Direction) {

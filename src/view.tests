@@ -116,10 +116,13 @@ test "following the hints wins every puzzle in both directions" {
       _ = game.press((hint else panic("there's no hint")).first_bytes(1).lower_ascii())
     }
 
-    _ = game.press(if game.app.puzzle_index == puzzles.all.size - 1 { "\r\t" } else { "\r" })
+    is_last = game.app.puzzle_index == puzzles.all.size - 1
+    expect game.press("").contains("Press Enter for the next puzzle.") == not is_last
+    _ = game.press(if is_last { "\r\t" } else { "\r" })
   }
 
   expect game.press("").contains("●".repeat(puzzles.all.size))
+  expect game.press("").contains("That's every puzzle, both ways. Everyone is warm.")
 }
 
 test "a displaced coat is seen on its way to the next child" {

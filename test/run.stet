@@ -29,6 +29,14 @@ fn main() {
   wait_for(terminal, edit screen, "First frost")
   terminal.add("63".bytes)
   wait_for(terminal, edit screen, "Just like the picture!")
+
+  // Left goes round to the largest puzzle, which is then won in each direction.
+  terminal.add("\x1b[Dh".bytes)
+  wait_for(terminal, edit screen, "Hint: hand out the")
+  terminal.add("7968263".bytes)
+  wait_for(terminal, edit screen, "Just like the picture!")
+  terminal.add("\tdcdbcaa".bytes)
+  wait_for(terminal, edit screen, "Just as it began!")
   terminal.add("q".bytes)
 
   // Read to the end, since it can't end while the terminal's buffer is full.

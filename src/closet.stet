@@ -73,6 +73,7 @@ pub fn Closet.can_take_back(self, child: Child) -> Bool {
 // the eldest gives up.
 pub fn Closet.take_back(edit self, child: Child) -> Coat {
   require @can_take_back(child)
+  claim never panics
   claim @rows == taken_back(old @rows, child)
   claim result == returned_coat(old @rows, child)
 

@@ -1,4 +1,6 @@
 // One attempt at a puzzle: the closet as it stands, and the steps that led to it.
+part proofs/round
+
 import ./closet {
   Child, Closet, Coat, grown_row, handed_down, handing_down_is_undone, handing_down_keeps_tidy,
   is_corner, is_tidy, taken_back,
@@ -61,6 +63,9 @@ pub fn Round.hand_out(edit self, coat: Coat) -> Bool {
   claim result == ((old self).times_used(coat) < @puzzle.cards.count_of(coat))
   claim @puzzle == old @puzzle and @direction == old @direction
   claim if result { @closet.rows == handed_down(old @closet.rows, coat) } else { self == old self }
+  claim if result {
+    @steps == old @steps + [Step { coat, child: grown_row(old @closet.rows, coat) }]
+  }
 
   if @times_used(coat) >= @puzzle.cards.count(card => card == coat) { return false }
   child = @closet.hand_down(coat)
@@ -119,15 +124,5 @@ spec fn after_handing_out(start: [[Coat]], steps: [Step]) -> [[Coat]] {
 spec fn is_handed_out(start: [[Coat]], steps: [Step], rows: [[Coat]]) -> Bool {
   rows == after_handing_out(start, steps) and every i, step in steps {
     step.child == grown_row(after_handing_out(start, steps[..i]), step.coat)
-  }
-}
-
-proof fn handing_out_keeps_tidy(start: [[Coat]], steps: [Step]) {
-  require is_tidy(start)
-  claim is_tidy(after_handing_out(start, steps))
-
-  if steps.last() is some(last) {
-    handing_out_keeps_tidy(start, steps[..steps.size - 1])
-    handing_down_keeps_tidy(after_handing_out(start, steps[..steps.size - 1]), last.coat)
   }
 }

@@ -1,34 +1,10 @@
 // Each proof about a whole closet goes by induction: the rows below the eldest's are a closet too.
 part of closet
 
-proof fn younger_rows_are_tidy(rows: [[Coat]]) {
-  require is_tidy(rows), rows.size > 0
-  claim is_tidy(rows[1..])
-}
-
-proof fn eldest_row_fits(row: [Coat], younger: [[Coat]]) {
-  require row.size > 0, in_size_order(row), is_tidy(younger)
-  require younger.size == 0 or hangs_below(row, younger[0])
-  claim is_tidy([row] + younger)
-}
-
 // One row, after a coat has arrived in it.
 spec fn with_coat(row: [Coat], coat: Coat) -> [Coat] {
   hook = hook_for(row, coat)
   if hook == row.size { row + [coat] } else { row.with_item_at(hook, coat) }
-}
-
-proof fn arrival_keeps_order(row: [Coat], coat: Coat) {
-  require in_size_order(row)
-  claim in_size_order(with_coat(row, coat))
-}
-
-proof fn arrival_keeps_columns(upper: [Coat], lower: [Coat], coat: Coat) {
-  require in_size_order(upper), hangs_below(upper, lower), hook_for(upper, coat) < upper.size
-  claim hangs_below(with_coat(upper, coat), with_coat(lower, upper[hook_for(upper, coat)]))
-
-  // A displaced coat never moves to the right.
-  prove hook_for(lower, upper[hook_for(upper, coat)]) <= hook_for(upper, coat)
 }
 
 pub proof fn handing_down_keeps_tidy(rows: [[Coat]], coat: Coat) {
@@ -38,15 +14,11 @@ pub proof fn handing_down_keeps_tidy(rows: [[Coat]], coat: Coat) {
   claim handed_down(rows, coat)[0] == if rows.size == 0 { [coat] } else { with_coat(rows[0], coat) }
 
   if rows.size > 0 {
-    younger_rows_are_tidy(rows)
-    arrival_keeps_order(rows[0], coat)
     hook = hook_for(rows[0], coat)
-    if hook == rows[0].size {
-      eldest_row_fits(rows[0] + [coat], rows[1..])
-    } else {
+    if hook < rows[0].size {
+      // A displaced coat never moves to the right, so it still hangs below a smaller one.
+      prove if rows.size > 1 { hook_for(rows[1], rows[0][hook]) <= hook }
       handing_down_keeps_tidy(rows[1..], rows[0][hook])
-      if rows.size > 1 { arrival_keeps_columns(rows[0], rows[1], coat) }
-      eldest_row_fits(with_coat(rows[0], coat), handed_down(rows[1..], rows[0][hook]))
     }
   }
 }
@@ -67,20 +39,6 @@ spec fn gave_up(before: [Coat], after: [Coat], hook: Int) -> Bool {
     }
 }
 
-proof fn return_keeps_order(row: [Coat], coat: Coat) {
-  require in_size_order(row), hook_for_return(row, coat) >= 0
-  claim in_size_order(row.with_item_at(hook_for_return(row, coat), coat))
-}
-
-proof fn return_keeps_columns(upper: [Coat], lower: [Coat], after: [Coat], hook: Int) {
-  require hangs_below(upper, lower), in_size_order(after), gave_up(lower, after, hook)
-  claim hook_for_return(upper, lower[hook]) >= hook
-  claim hangs_below(upper.with_item_at(hook_for_return(upper, lower[hook]), lower[hook]), after)
-
-  prove upper[hook] < lower[hook]
-  prove every i in hook..after.size { after[i] >= after[hook] > lower[hook] }
-}
-
 spec fn eldest_row(rows: [[Coat]]) -> [Coat] {
   if rows.size == 0 { [] } else { rows[0] }
 }
@@ -91,17 +49,7 @@ proof fn taking_back_keeps_tidy(rows: [[Coat]], child: Int) {
   claim gave_up(rows[0], eldest_row(taken_back(rows, child)), returned_hook(rows, child))
   claim returned_coat(rows, child) == rows[0][returned_hook(rows, child)]
 
-  younger_rows_are_tidy(rows)
-  if child > 0 {
-    taking_back_keeps_tidy(rows[1..], child - 1)
-    coat = returned_coat(rows[1..], child - 1)
-    younger = taken_back(rows[1..], child - 1)
-    return_keeps_columns(rows[0], rows[1], eldest_row(younger), returned_hook(rows[1..], child - 1))
-    return_keeps_order(rows[0], coat)
-    eldest_row_fits(rows[0].with_item_at(hook_for_return(rows[0], coat), coat), younger)
-  } else if rows[0].size > 1 {
-    eldest_row_fits(rows[0][..rows[0].size - 1], rows[1..])
-  }
+  if child > 0 { taking_back_keeps_tidy(rows[1..], child - 1) }
 }
 
 proof fn handing_down_adds_one_coat(rows: [[Coat]], coat: Coat, size: Coat) {
@@ -120,10 +68,10 @@ pub proof fn handing_down_is_undone(rows: [[Coat]], coat: Coat) {
 
   if rows.size > 0 and hook_for(rows[0], coat) < rows[0].size {
     hook = hook_for(rows[0], coat)
-    younger_rows_are_tidy(rows)
     handing_down_is_undone(rows[1..], rows[0][hook])
+
+    // The coat that displaced it is the last smaller one, so it goes back to its own hook.
     prove hook_for_return(rows[0].with_item_at(hook, coat), rows[0][hook]) == hook
-    prove handed_down(rows, coat)[1..] == handed_down(rows[1..], rows[0][hook])
   }
 }
 
@@ -132,13 +80,5 @@ proof fn taking_back_is_undone(rows: [[Coat]], child: Int) {
   claim handed_down(taken_back(rows, child), returned_coat(rows, child)) == rows
   claim grown_row(taken_back(rows, child), returned_coat(rows, child)) == child
 
-  if child > 0 {
-    younger_rows_are_tidy(rows)
-    taking_back_keeps_tidy(rows, child)
-    taking_back_is_undone(rows[1..], child - 1)
-    coat = returned_coat(rows[1..], child - 1)
-    hook = hook_for_return(rows[0], coat)
-    prove hook_for(rows[0].with_item_at(hook, coat), rows[0][hook]) == hook
-    prove taken_back(rows, child)[1..] == taken_back(rows[1..], child - 1)
-  }
+  if child > 0 { taking_back_is_undone(rows[1..], child - 1) }
 }

@@ -60,7 +60,7 @@ pub fn Round.times_used(self, coat: Coat) -> Int { @steps.count(step => step.coa
 // Returns false, and changes nothing, if no card of that size is left.
 pub fn Round.hand_out(edit self, coat: Coat) -> Bool {
   require @direction == :forward
-  claim result == ((old self).times_used(coat) < @puzzle.cards.count_of(coat))
+  claim result == ((old @steps).count(step => step.coat == coat) < @puzzle.cards.count_of(coat))
   claim @puzzle == old @puzzle and @direction == old @direction
   claim if result { @closet.rows == handed_down(old @closet.rows, coat) } else { self == old self }
   claim if result {

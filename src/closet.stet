@@ -15,8 +15,15 @@ pub type Closet { pub readonly rows: List<List<Coat>> = [] }
 
 // Returns the closet that results from handing out these coats in order.
 pub fn Closet.of(coats: [Coat]) -> Closet {
+  claim result.rows == after_order([], coats)
+
   var closet = Closet {}
-  for coat in coats { _ = closet.hand_down(coat) }
+  for at, coat in coats {
+    invariant closet.rows == after_order([], coats[..at])
+
+    _ = closet.hand_down(coat)
+  }
+
   closet
 }
 
@@ -175,6 +182,12 @@ pub spec fn handed_down(rows: [[Coat]], coat: Coat) -> [[Coat]] {
   hook = hook_for(rows[0], coat)
   if hook == rows[0].size { return [rows[0] + [coat]] + rows[1..] }
   [rows[0].with_item_at(hook, coat)] + handed_down(rows[1..], rows[0][hook])
+}
+
+// The rows after each of these coats has been handed down in turn.
+pub spec fn after_order(rows: [[Coat]], order: [Coat]) -> [[Coat]] {
+  last = order.last() else return rows
+  handed_down(after_order(rows, order[..order.size - 1]), last)
 }
 
 pub spec fn grown_row(rows: [[Coat]], coat: Coat) -> Int {

@@ -1,18 +1,32 @@
 // The puzzles, easiest first.
-import ./closet { Closet, Coat }
+import ./closet { Closet, Coat, after_order, an_order_adds_its_coats, orders_join, stock }
 
-pub data Puzzle {
-  title: Text,
-  story: Text,
-  start: Closet,
+pub type Puzzle {
+  pub readonly title: Text,
+  pub readonly story: Text,
+  pub readonly start: Closet,
   // Smallest first, so that their order gives nothing away.
-  cards: List<Coat>,
-  picture: Closet,
+  pub readonly cards: List<Coat>,
+  pub readonly picture: Closet,
 }
+  claim @cards.is_sorted()
+  // Some order of the cards reaches the picture.
+  claim any order: List<Coat> {
+    is_permutation(order, @cards) and after_order(@start.rows, order) == @picture.rows
+  }
+  // The picture has the coats that were hung at the start, and one more for each card.
+  claim every size: Coat {
+    stock(@picture.rows, size) == stock(@start.rows, size) + @cards.count_of(size)
+  }
 
 // The picture is made by playing `answer`, so there's always a way to reach it. The answer itself
 // isn't kept, because any other order that reaches the picture is as good.
 pub fn Puzzle.new(title: Str, story: Str, hung: [Coat], answer: [Coat]) -> Puzzle {
+  claim result.start.rows == after_order([], hung) and is_permutation(answer, result.cards)
+  claim result.picture.rows == after_order(result.start.rows, answer)
+
+  proof orders_join([], hung, answer)
+  proof an_order_adds_its_coats(after_order([], hung), answer)
   Puzzle {
     title,
     story,

@@ -82,3 +82,21 @@ proof fn taking_back_is_undone(rows: [[Coat]], child: Int) {
 
   if child > 0 { taking_back_is_undone(rows[1..], child - 1) }
 }
+
+pub proof fn orders_join(rows: [[Coat]], first: [Coat], second: [Coat]) {
+  claim after_order(rows, first + second) == after_order(after_order(rows, first), second)
+
+  if second.size > 0 { orders_join(rows, first, second[..second.size - 1]) }
+}
+
+pub proof fn an_order_adds_its_coats(rows: [[Coat]], order: [Coat]) {
+  claim every size: Coat {
+    stock(after_order(rows, order), size) == stock(rows, size) + order.count_of(size)
+  } by {
+    if order.last() is some(last) {
+      handing_down_adds_one_coat(after_order(rows, order[..order.size - 1]), last, size)
+    }
+  }
+
+  if order.size > 0 { an_order_adds_its_coats(rows, order[..order.size - 1]) }
+}

@@ -2,8 +2,9 @@
 part proofs/round
 
 import ./closet {
-  Child, Closet, Coat, grown_row, handed_down, handing_down_is_undone, handing_down_keeps_tidy,
-  is_corner, is_tidy, taken_back,
+  Child, Closet, Coat, after_order, an_order_adds_its_coats, grown_row, handed_down,
+  handing_down_is_undone, handing_down_keeps_tidy, is_corner, is_tidy, orders_join, returned_coat,
+  stock, taken_back,
 }
 import ./puzzles { Puzzle }
 
@@ -30,6 +31,7 @@ pub type Round {
       @steps.count(step => step.coat == coat) <= @puzzle.cards.count_of(coat)
     }
   }
+  claim if @direction == :backward { @steps.size <= @puzzle.cards.size }
 
 pub fn Round.new(take puzzle: Puzzle, direction: Direction) -> Round {
   claim result.puzzle == puzzle and result.direction == direction and result.steps.is_empty()
@@ -83,6 +85,9 @@ pub fn Round.unpick(edit self, child: Child) -> Bool {
   claim result == ((old @steps).size < @puzzle.cards.size and is_corner(old @closet.rows, child))
   claim @puzzle == old @puzzle and @direction == old @direction
   claim if result { @closet.rows == taken_back(old @closet.rows, child) } else { self == old self }
+  claim if result {
+    @steps == old @steps + [Step { coat: returned_coat(old @closet.rows, child), child }]
+  }
 
   if not @can_unpick(child) { return false }
   coat = @closet.take_back(child)
@@ -108,6 +113,13 @@ pub fn Round.undo(edit self) -> Step? {
 
   step
 }
+
+// The steps' coats in the order in which they'd be handed out.
+pub spec fn order_of(round: Round) -> [Coat] {
+  if round.direction == :forward { coats_of(round.steps) } else { coats_of(round.steps).reversed() }
+}
+
+pub spec fn coats_of(steps: [Step]) -> [Coat] { steps.map(step => step.coat) }
 
 // Handing out the coats that came back, latest first, makes the picture again.
 spec fn is_unpicked(picture: [[Coat]], steps: [Step], rows: [[Coat]]) -> Bool {

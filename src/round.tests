@@ -67,3 +67,26 @@ test "unpicking retraces any forward round" (hung: List<Coat>, order: List<Coat>
   expect backward.is_solved()
   for expected in reverse earlier { expect backward.undo() is not none and backward == expected }
 }
+
+// Returns every won round that unpicking can lead to from here.
+fn wins_from(round: Round) -> List<Round> {
+  var wins: List<Round> = if round.is_solved() { [round] } else { [] }
+  for child in 0..round.closet.rows.size {
+    var next = copy round
+    if next.unpick(child) { wins += wins_from(next) }
+  }
+
+  wins
+}
+
+test "the backward wins take back exactly the orders that win forward" {
+  won_orders = wins_from(round_of([5, 3, 6], [9, 1, 8, 1], :backward))
+    .map(round => round.steps.map(step => step.coat).reversed())
+  forward_orders = every_order([1, 1, 8, 9]).filter(order => {
+    var round = round_of([5, 3, 6], [9, 1, 8, 1])
+    for coat in order { _ = round.hand_out(coat) }
+    round.is_solved()
+  })
+
+  expect won_orders.size == 3 and won_orders.sorted() == forward_orders
+}

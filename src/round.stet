@@ -57,7 +57,49 @@ pub fn Round.is_solved(self) -> Bool {
 
 pub fn Round.turns_left(self) -> Int { @puzzle.cards.size - @steps.size }
 
-pub fn Round.times_used(self, coat: Coat) -> Int { @steps.count(step => step.coat == coat) }
+pub fn Round.times_used(self, coat: Coat) -> Int {
+  claim result == coats_of(@steps).count_of(coat)
+
+  @steps.count(step => step.coat == coat)
+}
+
+// The table in a forward round. A card keeps its place, so the others don't shift when it's handed
+// out.
+pub fn Round.cards_left(self) -> List<Coat?> {
+  require @direction == :forward
+  claim result.size == @puzzle.cards.size
+  claim every place, card in result { card is none or card == @puzzle.cards[place] }
+  claim every coat: Coat {
+    result.count_of(coat) == @puzzle.cards.count_of(coat) - coats_of(@steps).count_of(coat)
+  }
+
+  cards = @puzzle.cards
+  var places = List<Coat?>()
+  for place, coat in cards {
+    invariant places.size == place
+    invariant every at, card in places { card is none or card == cards[at] }
+    invariant every size: Coat {
+      places.count_of(size)
+        == max(cards[..place].count_of(size) - coats_of(@steps).count_of(size), 0)
+    }
+
+    is_used = cards[..place].count(card => card == coat) < @times_used(coat)
+    places.push(if is_used { none } else { coat })
+  }
+
+  places
+}
+
+// The table in a backward round. It fills up from the right, so that the cards read in the order in
+// which they'd be handed out.
+pub fn Round.cards_taken_back(self) -> List<Coat?> {
+  require @direction == :backward
+  claim result.size == @puzzle.cards.size
+  claim every place, card in result { card == order_of(self).get(place - @turns_left()) }
+
+  turns = @puzzle.cards.size
+  List.filled_by(turns, place => @steps.get(turns - 1 - place)?.coat)
+}
 
 // Returns false, and changes nothing, if no card of that size is left.
 pub fn Round.hand_out(edit self, coat: Coat) -> Bool {

@@ -90,3 +90,15 @@ test "the backward wins take back exactly the orders that win forward" {
 
   expect won_orders.size == 3 and won_orders.sorted() == forward_orders
 }
+
+test "of two cards of one size, the left one goes first" {
+  var round = round_of([], [4, 4, 2])
+  expect round.hand_out(4) and round.cards_left() == [2, none, 4]
+  expect round.hand_out(4) and round.cards_left() == [2, none, none]
+}
+
+test "the cards that come back fill the table from the right" {
+  var round = round_of([], [6, 3], :backward)
+  expect round.unpick(1) and round.cards_taken_back() == [none, 3]
+  expect round.unpick(0) and round.cards_taken_back() == [6, 3]
+}

@@ -1,6 +1,7 @@
 // Draws the whole game on a frame of a fixed size.
 import extra/tui { Frame, Run, Style }
 import ./app { App }
+import ./closet { Coat }
 import ./coat_art { draw_card, draw_card_space, draw_coat }
 import ./family
 import ./flight { Flight, ticks_per_leg }
@@ -93,32 +94,26 @@ fn draw_coat_in_the_air(edit frame: Frame, layout: Layout, flight: Flight) {
   draw_coat(edit frame, x, y, stop.coat, layout.look)
 }
 
-// A card keeps its place on the table, so the others don't shift when it's handed out.
 fn draw_spread(edit frame: Frame, round: Round) {
   frame.put(1, cards_y, "Cards to hand out", bold)
   if not round.steps.is_empty() {
     frame.put(1, cards_y + 1, "So far {round.steps.map(step => "{step.coat}").join(" ")}", dim)
   }
 
-  cards = round.puzzle.cards
-  for place, coat in cards {
-    x = cards_x + place * card_pitch
-    if cards[..place].count(card => card == coat) < round.times_used(coat) {
-      draw_card_space(edit frame, x, cards_y)
-    } else {
-      draw_card(edit frame, x, cards_y, coat)
-    }
-  }
+  draw_table(edit frame, round.cards_left())
 }
 
-// The cards fill up from the right, so they read in the order in which they were handed out.
 fn draw_returned_cards(edit frame: Frame, round: Round) {
   frame.put(1, cards_y, "Cards taken back", bold)
   frame.put(1, cards_y + 1, "Last one first", dim)
-  for place in 0..round.puzzle.cards.size {
+  draw_table(edit frame, round.cards_taken_back())
+}
+
+fn draw_table(edit frame: Frame, places: [Coat?]) {
+  for place, card in places {
     x = cards_x + place * card_pitch
-    match round.steps.get(round.puzzle.cards.size - 1 - place) {
-      some(step) => draw_card(edit frame, x, cards_y, step.coat)
+    match card {
+      some(coat) => draw_card(edit frame, x, cards_y, coat)
       none => draw_card_space(edit frame, x, cards_y)
     }
   }

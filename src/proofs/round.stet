@@ -23,19 +23,20 @@ pub proof fn a_win_uses_the_whole_spread(round: Round) {
   permutation_size(order_of(round), round.puzzle.cards)
 }
 
-// The cards that a won backward round took back win the puzzle forward, with the last one first.
+// The cards that a won backward round took back win the puzzle forward, as they lie on the table.
 pub fn returned_cards_win_forward(backward: Round) -> Bool {
   require backward.direction == :backward, backward.is_solved()
   claim result
 
   proof a_win_uses_the_whole_spread(backward)
   var forward = Round(backward.puzzle, :forward)
-  order = backward.steps.map(step => step.coat).reversed()
-  for at, coat in order {
+  spec order = order_of(backward)
+  for at, card in backward.cards_taken_back() {
     invariant forward.puzzle == backward.puzzle and forward.direction == :forward
     invariant coats_of(forward.steps) == order[..at]
 
-    prove order == order_of(backward)
+    coat = card else return false
+    prove coat == order[at]
     prove order.count_of(coat) == forward.puzzle.cards.count_of(coat)
     prove order[..at].count_of(coat) < order.count_of(coat)
     prove forward.steps.count(step => step.coat == coat) == coats_of(forward.steps).count_of(coat)

@@ -1,6 +1,3 @@
-import ./puzzles
-import ./round { Direction }
-
 // Tries every move from here, and checks the hint at each position on the way. Returns whether the
 // round can be won.
 fn check_hints_from(round: Round) -> Bool {
@@ -26,4 +23,12 @@ fn check_hints_from(round: Round) -> Bool {
 
 test "every puzzle can be won, and the hint is right in every position" {
   expect check_hints_from(Round(puzzles.all[each(0..puzzles.all.size)], each(Direction.all)))
+}
+
+// Every order of the cards is tried, so there can't be many.
+type Spread = List<Coat> where it.size <= 5
+
+test "the hint is right in every position of any small puzzle" (hung: List<Coat>, answer: Spread) {
+  puzzle = Puzzle("", "", hung.first_items(4), answer)
+  for direction in Direction.all { expect check_hints_from(Round(puzzle, direction)) }
 }

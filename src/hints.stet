@@ -3,7 +3,8 @@ part proofs/hints
 
 import ./closet {
   Child, Closet, Coat, after_order, an_order_adds_its_coats, grown_row, handed_down,
-  handing_down_is_undone, handing_down_keeps_tidy, is_corner, is_tidy, orders_join, taken_back,
+  handing_down_is_undone, handing_down_keeps_tidy, is_corner, is_tidy, orders_join, returned_coat,
+  taken_back, taking_back_is_undone,
 }
 import ./puzzles { Puzzle }
 import ./round {
@@ -67,7 +68,8 @@ fn route(earlier: Closet, later: Closet, turns: Int) -> List<Step>? {
   none
 }
 
-// The rest of this file defines the words that claims use.
+// The rest of this file defines the words that claims use. proofs/hints.stet shows that they mean
+// what they say when a round is really played.
 
 // Handing out some coats, one on each turn, makes the later rows from the earlier ones.
 pub spec fn leads_to(earlier: [[Coat]], later: [[Coat]], turns: Int) -> Bool {

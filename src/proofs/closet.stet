@@ -75,7 +75,7 @@ pub proof fn handing_down_is_undone(rows: [[Coat]], coat: Coat) {
   }
 }
 
-proof fn taking_back_is_undone(rows: [[Coat]], child: Int) {
+pub proof fn taking_back_is_undone(rows: [[Coat]], child: Int) {
   require is_tidy(rows), is_corner(rows, child)
   claim handed_down(taken_back(rows, child), returned_coat(rows, child)) == rows
   claim grown_row(taken_back(rows, child), returned_coat(rows, child)) == child

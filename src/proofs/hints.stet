@@ -1,4 +1,107 @@
+// The first three rules play real rounds, and their claims use none of the search's words.
 part of hints
+
+// Once there's a hint, each hinted step is accepted, and they end in a win.
+pub fn hints_lead_to_a_win(round: Round) -> Bool {
+  claim result
+
+  next_step(round) is none or follow_hints(round)
+}
+
+// Any puzzle can be won in either direction, and the hints show how.
+pub fn puzzle_can_be_won(puzzle: Puzzle, direction: Direction) -> Bool {
+  claim result
+
+  proof cards_lead_to_the_picture(puzzle)
+  follow_hints(Round(puzzle, direction))
+}
+
+// If a round that isn't won gets no hint, then no steps win it without an undo.
+pub fn no_hint_means_no_way(round: Round, steps: [Step]) -> Bool {
+  claim result
+
+  if round.is_solved() or next_step(round) is not none { return true }
+  var played = copy round
+  for step in steps {
+    invariant not can_be_won(played)
+
+    proof no_step_saves_a_lost_round(played, step)
+    _ = play(edit played, step)
+  }
+
+  proof a_won_round_can_be_won(played)
+  not played.is_solved()
+}
+
+// Returns whether every hint was accepted, and the round was won.
+fn follow_hints(round: Round) -> Bool {
+  claim terminates
+  claim if can_be_won(round) { result }
+
+  var played = copy round
+  while next_step(played) is some(step) {
+    invariant if can_be_won(round) { can_be_won(played) }
+    decreases played.turns_left()
+
+    if not play(edit played, step) { return false }
+  }
+
+  played.is_solved()
+}
+
+// A player chooses only the card going forward, and only the child going backward.
+fn play(edit round: Round, step: Step) -> Bool {
+  if round.direction == :forward { round.hand_out(step.coat) } else { round.unpick(step.child) }
+}
+
+proof fn cards_lead_to_the_picture(puzzle: Puzzle) {
+  claim leads_to(puzzle.start.rows, puzzle.picture.rows, puzzle.cards.size)
+
+  prove every order: List<Coat> {
+    if is_permutation(order, puzzle.cards)
+        and after_order(puzzle.start.rows, order) == puzzle.picture.rows {
+      leads_to(puzzle.start.rows, puzzle.picture.rows, puzzle.cards.size)
+    }
+  } by {
+    permutation_size(order, puzzle.cards)
+    is_a_way(puzzle.start.rows, order)
+  }
+}
+
+proof fn a_won_round_can_be_won(round: Round) {
+  claim if round.is_solved() { can_be_won(round) }
+
+  no_turns_are_left_once_won(round)
+  is_a_way(round.closet.rows, [])
+}
+
+proof fn no_step_saves_a_lost_round(round: Round, step: Step) {
+  require not can_be_won(round)
+
+  spec rows = round.closet.rows
+  spec turns = round.puzzle.cards.size - round.steps.size - 1
+  claim if round.direction == :forward {
+    not leads_to(handed_down(rows, step.coat), round.puzzle.picture.rows, turns)
+  }
+
+  claim if round.direction == :backward { not is_good_child(round, step.child) }
+
+  if round.direction == :forward {
+    prove every order: Order {
+      not is_way(order, handed_down(rows, step.coat), round.puzzle.picture.rows, turns)
+    } by {
+      orders_join(rows, [step.coat], order.coats)
+      is_a_way(rows, [step.coat] + order.coats)
+    }
+  } else if is_corner(rows, step.child) {
+    taking_back_is_undone(rows, step.child)
+    prove every order: Order {
+      not is_way(order, round.puzzle.start.rows, taken_back(rows, step.child), turns)
+    } by {
+      is_a_way(round.puzzle.start.rows, order.coats + [returned_coat(rows, step.child)])
+    }
+  }
+}
 
 proof fn no_turns_are_left_once_won(round: Round) {
   claim if round.is_solved() { round.steps.size == round.puzzle.cards.size }

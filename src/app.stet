@@ -1,11 +1,11 @@
 // The state of the game, and what the player can do to it. This module knows nothing about keys or
 // the screen.
-import ./closet { Child, Coat }
+import ./closet { Child, Coat, is_corner, returned_coat }
 import ./family
 import ./flight { Flight, Way }
 import ./hints
 import ./puzzles
-import ./round { Direction, Round }
+import ./round { Direction, Round, Step, coats_of }
 
 pub type App {
   pub readonly puzzle_index: Size = 0,
@@ -18,10 +18,27 @@ pub type App {
   pub readonly message: Text = "",
   // The last step, until it has been shown.
   pub readonly flight: Flight? = none,
-  pub is_showing_rules: Bool = false,
+  pub readonly is_showing_rules: Bool = false,
 }
+  // Each round is kept under its own puzzle and direction.
+  claim @puzzle_index < puzzles.all.size and @round.puzzle == puzzles.all[@puzzle_index]
+  claim every key, round in @set_aside {
+    key.0 < puzzles.all.size and round.puzzle == puzzles.all[key.0] and round.direction == key.1
+  }
+  // Only a step, an undo or a restart changes a round, and then only the one that's being played.
+  claim every method { keeps_other_rounds(old self, self) }
+  claim every method except [hand_out, unpick, undo, restart] {
+    @round_at(old @puzzle_index, old @round.direction) == old @round
+  }
+  claim every method except [change_puzzle, turn_around, go_to] {
+    @puzzle_index == old @puzzle_index and @round.direction == old @round.direction
+  }
 
-pub fn App.new() -> App { App { round: Round(puzzles.all[0], :forward) } }
+pub fn App.new() -> App {
+  claim result.round.steps.is_empty() and result.set_aside.is_empty()
+
+  App { round: Round(puzzles.all[0], :forward) }
+}
 
 pub fn App.has_solved(self, puzzle_index: Size, direction: Direction) -> Bool {
   @solved.has((puzzle_index, direction))
@@ -32,6 +49,14 @@ pub fn App.has_solved_all(self, direction: Direction) -> Bool {
 }
 
 pub fn App.hand_out(edit self, coat: Coat) {
+  spec before = old @round
+  claim if before.direction == :forward
+      and before.times_used(coat) < before.puzzle.cards.count_of(coat) {
+    coats_of(@round.steps) == coats_of(before.steps) + [coat]
+  } else {
+    @round == before
+  }
+
   if @round.direction == :backward {
     @message = "Going backward, you choose a child. Press Tab to hand out cards."
   } else if @round.hand_out(coat) {
@@ -42,6 +67,15 @@ pub fn App.hand_out(edit self, coat: Coat) {
 }
 
 pub fn App.unpick(edit self, child: Child) {
+  spec before = old @round
+  claim if before.direction == :backward
+      and before.turns_left() > 0
+      and is_corner(before.closet.rows, child) {
+    @round.steps == before.steps + [Step { coat: returned_coat(before.closet.rows, child), child }]
+  } else {
+    @round == before
+  }
+
   name = family.name(child)
   if @round.direction == :forward {
     @message = "New coats always go to Ada. Press Tab to unpick the picture."
@@ -62,6 +96,8 @@ fn App.finish_turn(edit self) {
 }
 
 pub fn App.undo(edit self) {
+  claim @round.steps == (old @round.steps)[..max((old @round.steps).size - 1, 0)]
+
   if @round.steps.is_empty() {
     @message = "There's nothing to undo."
     return
@@ -95,6 +131,8 @@ fn flight_of_last_step(round: Round, way: Way) -> Flight {
 }
 
 pub fn App.restart(edit self) {
+  claim @round.steps.is_empty()
+
   @round = Round(@round.puzzle, @round.direction)
   @message = ""
   @flight = none
@@ -109,20 +147,56 @@ pub fn App.ask_for_hint(edit self) {
   }
 }
 
+pub fn App.open_rules(edit self) { @is_showing_rules = true }
+
+pub fn App.close_rules(edit self) { @is_showing_rules = false }
+
 // The first puzzle follows the last.
 pub fn App.change_puzzle(edit self, offset: Int) {
+  claim @puzzle_index == (old @puzzle_index + offset).floor_mod(puzzles.all.size)
+  claim @round.direction == old @round.direction
+
   @go_to((@puzzle_index + offset).floor_mod(puzzles.all.size), @round.direction)
 }
 
 pub fn App.turn_around(edit self) {
+  claim @puzzle_index == old @puzzle_index and @round.direction != old @round.direction
+
   @go_to(@puzzle_index, if @round.direction == :forward { :backward } else { :forward })
 }
 
 fn App.go_to(edit self, puzzle_index: Size, direction: Direction) {
+  claim @puzzle_index == puzzle_index and @round.direction == direction
+
   @set_aside[(@puzzle_index, @round.direction)] = @round
   @round = @set_aside.swap_remove((puzzle_index, direction))
     else Round(puzzles.all[puzzle_index], direction)
   @puzzle_index = puzzle_index
   @message = ""
   @flight = none
+}
+
+// The rest of this file defines the words that claims use.
+
+// The round that's kept for this puzzle and direction, or none if the player hasn't been there.
+spec fn App.round_at(self, index: Size, direction: Direction) -> Round? {
+  if index == @puzzle_index and direction == @round.direction { return @round }
+  @set_aside.get((index, direction))
+}
+
+spec fn keeps_other_rounds(before: App, after: App) -> Bool {
+  every index: Size {
+    every direction: Direction {
+      (index == before.puzzle_index and direction == before.round.direction)
+        or is_as_it_stood(before.round_at(index, direction), after.round_at(index, direction))
+    }
+  }
+}
+
+// A round that hadn't been begun can only be at its beginning.
+spec fn is_as_it_stood(before: Round?, after: Round?) -> Bool {
+  match (before, after) {
+    (none, some(round)) => round.steps.is_empty()
+    else => after == before
+  }
 }

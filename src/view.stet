@@ -46,7 +46,7 @@ fn handle_keys(edit app: App) {
   if ui.is_pressed(:char('u')) or ui.is_pressed(:backspace) { app.undo() }
   if ui.is_pressed(:char('r')) { app.restart() }
   if ui.is_pressed(:char('h')) { app.ask_for_hint() }
-  if ui.is_pressed(:char('?')) { app.is_showing_rules = true }
+  if ui.is_pressed(:char('?')) { app.open_rules() }
   if ui.is_pressed(:right) { app.change_puzzle(1) }
   if ui.is_pressed(:left) { app.change_puzzle(-1) }
   if app.round.is_solved() and ui.is_pressed(:enter) { app.change_puzzle(1) }
@@ -60,7 +60,7 @@ fn rules_dialog(edit app: App) {
     if ui.is_pressed(:enter, help: "back to the game")
         or ui.is_pressed(:escape)
         or ui.is_pressed(:char('?')) {
-      app.is_showing_rules = false
+      app.close_rules()
     }
 
     if ui.is_pressed(:char('q'), help: "quit") { ui.quit() }

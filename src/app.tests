@@ -1,0 +1,21 @@
+test "each puzzle keeps a round of its own for each direction" {
+  var app = App.new(), left = List<Round>()
+  for _ in 0..2 {
+    for _ in puzzles.all {
+      expect app.round.steps.is_empty()
+      app.hand_out(app.round.puzzle.cards[0])
+      if app.round.steps.is_empty() { app.unpick(app.round.closet.rows.size - 1) }
+      expect app.round.steps.size == 1
+      left.push(app.round)
+      app.change_puzzle(1)
+    }
+
+    app.turn_around()
+  }
+
+  for at, round in left {
+    if at == puzzles.all.size { app.turn_around() }
+    expect app.round == round
+    app.change_puzzle(1)
+  }
+}

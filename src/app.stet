@@ -5,7 +5,7 @@ import ./family
 import ./flight { Flight, Way }
 import ./hints
 import ./puzzles
-import ./round { Direction, Round, Step, coats_of }
+import ./round { Direction, Round, Step, a_win_uses_the_whole_spread, coats_of }
 
 pub type App {
   pub readonly puzzle_index: Size = 0,
@@ -33,11 +33,33 @@ pub type App {
   claim every method except [change_puzzle, turn_around, go_to] {
     @puzzle_index == old @puzzle_index and @round.direction == old @round.direction
   }
+  // A won round has its badge. A badge is never lost, and the only one that can be gained is that
+  // of the round being played, once it's won.
+  claim if @round.is_solved() { @solved.has((@puzzle_index, @round.direction)) }
+  claim every key, round in @set_aside { not round.is_solved() or @solved.has(key) }
+  claim every method {
+    every key: (Size, Direction) {
+      @solved.has(key)
+        == ((old @solved).has(key)
+          or (key == (@puzzle_index, @round.direction) and @round.is_solved()))
+    }
+  }
 
 pub fn App.new() -> App {
+  claim result.solved.is_empty()
   claim result.round.steps.is_empty() and result.set_aside.is_empty()
 
-  App { round: Round(puzzles.all[0], :forward) }
+  App { round: new_round(0, :forward) }
+}
+
+fn new_round(puzzle_index: Size, direction: Direction) -> Round {
+  // No badge is given just for looking at a puzzle.
+  claim not result.is_solved()
+
+  round = Round(puzzles.all[puzzle_index], direction)
+  proof puzzles.every_puzzle_has_cards()
+  proof if round.is_solved() { a_win_uses_the_whole_spread(round) }
+  round
 }
 
 pub fn App.has_solved(self, puzzle_index: Size, direction: Direction) -> Bool {
@@ -45,7 +67,13 @@ pub fn App.has_solved(self, puzzle_index: Size, direction: Direction) -> Bool {
 }
 
 pub fn App.has_solved_all(self, direction: Direction) -> Bool {
-  @solved.count(((_, solved_direction)) => solved_direction == direction) == puzzles.all.size
+  claim result == every index in 0..puzzles.all.size { @solved.has((index, direction)) }
+
+  for index in 0..puzzles.all.size {
+    if not @has_solved(index, direction) { return false }
+  }
+
+  true
 }
 
 pub fn App.hand_out(edit self, coat: Coat) {
@@ -60,7 +88,8 @@ pub fn App.hand_out(edit self, coat: Coat) {
   if @round.direction == :backward {
     @message = "Going backward, you choose a child. Press Tab to hand out cards."
   } else if @round.hand_out(coat) {
-    @finish_turn()
+    award_badge(edit @solved, @puzzle_index, @round)
+    @show(flight_of_last_step(@round, :down))
   } else {
     @message = "There's no {coat} on the table."
   }
@@ -80,7 +109,8 @@ pub fn App.unpick(edit self, child: Child) {
   if @round.direction == :forward {
     @message = "New coats always go to Ada. Press Tab to unpick the picture."
   } else if @round.unpick(child) {
-    @finish_turn()
+    award_badge(edit @solved, @puzzle_index, @round)
+    @show(flight_of_last_step(@round, :up))
   } else if @round.turns_left() == 0 {
     @message = "All the cards are back on the table."
   } else if child >= @round.closet.rows.size {
@@ -90,9 +120,9 @@ pub fn App.unpick(edit self, child: Child) {
   }
 }
 
-fn App.finish_turn(edit self) {
-  @show(flight_of_last_step(@round, if @round.direction == :forward { :down } else { :up }))
-  if @round.is_solved() { @solved.add((@puzzle_index, @round.direction)) }
+// This can't be a method, since an App with a won round and no badge would break its claim.
+fn award_badge(edit solved: Set<(Size, Direction)>, puzzle_index: Size, round: Round) {
+  if round.is_solved() { solved.add((puzzle_index, round.direction)) }
 }
 
 pub fn App.undo(edit self) {
@@ -105,6 +135,7 @@ pub fn App.undo(edit self) {
 
   @show(flight_of_last_step(@round, if @round.direction == :forward { :up } else { :down }))
   _ = @round.undo()
+  proof if @round.is_solved() { a_win_uses_the_whole_spread(@round) }
 }
 
 fn App.show(edit self, take flight: Flight) {
@@ -133,7 +164,7 @@ fn flight_of_last_step(round: Round, way: Way) -> Flight {
 pub fn App.restart(edit self) {
   claim @round.steps.is_empty()
 
-  @round = Round(@round.puzzle, @round.direction)
+  @round = new_round(@puzzle_index, @round.direction)
   @message = ""
   @flight = none
 }
@@ -169,8 +200,7 @@ fn App.go_to(edit self, puzzle_index: Size, direction: Direction) {
   claim @puzzle_index == puzzle_index and @round.direction == direction
 
   @set_aside[(@puzzle_index, @round.direction)] = @round
-  @round = @set_aside.swap_remove((puzzle_index, direction))
-    else Round(puzzles.all[puzzle_index], direction)
+  @round = @set_aside.swap_remove((puzzle_index, direction)) else new_round(puzzle_index, direction)
   @puzzle_index = puzzle_index
   @message = ""
   @flight = none

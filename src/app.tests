@@ -19,3 +19,17 @@ test "each puzzle keeps a round of its own for each direction" {
     app.change_puzzle(1)
   }
 }
+
+test "a lost round earns no badge, and a won one earns only its own, for good" {
+  var app = App.new()
+  for coat in [3, 6] { app.hand_out(coat) }
+  expect app.round.turns_left() == 0 and app.solved.is_empty()
+
+  app.restart()
+  for coat in [6, 3] { app.hand_out(coat) }
+  app.undo()
+  app.restart()
+  app.turn_around()
+  app.change_puzzle(1)
+  expect app.solved.keys() == [(0, :forward)]
+}

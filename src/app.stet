@@ -170,13 +170,31 @@ pub fn App.restart(edit self) {
 }
 
 pub fn App.ask_for_hint(edit self) {
+  claim if @round.is_solved() {
+    @message == "You don't need a hint. It's done!"
+  } else if not hints.can_be_won(@round) {
+    @message == "Hint: there's no way from here. Undo a step, and ask again."
+  } else if @round.direction == :forward {
+    any coat: Coat {
+      hints.is_good_card(@round, coat) and @message == card_hint(coat)
+    }
+  } else {
+    any child: Child {
+      hints.is_good_child(@round, child) and @message == child_hint(child)
+    }
+  }
+
   @message = match hints.next_step(@round) {
-    some(step) if @round.direction == :forward => "Hint: hand out the {step.coat} next."
-    some(step) => "Hint: take back {family.name(step.child)}'s last coat."
+    some(step) if @round.direction == :forward => card_hint(step.coat)
+    some(step) => child_hint(step.child)
     none if @round.is_solved() => "You don't need a hint. It's done!"
     none => "Hint: there's no way from here. Undo a step, and ask again."
   }
 }
+
+fn card_hint(coat: Coat) -> Text { "Hint: hand out the {coat} next." }
+
+fn child_hint(child: Child) -> Text { "Hint: take back {family.name(child)}'s last coat." }
 
 pub fn App.open_rules(edit self) { @is_showing_rules = true }
 

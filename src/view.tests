@@ -1,16 +1,19 @@
 // A Session runs the view with no terminal.
 import ./orders { every_order }
 import ./puzzles
+import ./screens { Seen, SeenRow, read_screen }
 
 const left = "\x1b[D"
 const right = "\x1b[C"
 
 type Game { app: App = App.new(), session: ui.Session = ui.Session.new((80, 24)) }
 
-fn Game.screen(edit self) -> Text {
+fn Game.frame(edit self) -> Frame {
   edit app = @app
-  @session.render((edit provider) => with ui.View = edit provider { show(edit app) }).text()
+  @session.render((edit provider) => with ui.View = edit provider { show(edit app) })
 }
+
+fn Game.screen(edit self) -> Text { @frame().text() }
 
 // Returns the text on the screen after these keys, once the coats have stopped moving.
 fn Game.press(edit self, keys: Str) -> Text {
@@ -166,4 +169,52 @@ test "q quits from the game, the rules and a small window" {
   game.session.resize(each((80, 24), (10, 2), (0, 0)))
   _ = game.press(each("q", "?q"))
   expect game.session.has_quit()
+}
+
+fn seen_after(keys: Str) -> Seen {
+  var game = Game {}
+  _ = game.press(keys)
+  read_screen(game.frame())
+}
+
+test "the whole screen, with one of two cards of a size handed out" {
+  expect seen_after("63" + right.repeat(7) + "91") == Seen {
+    title: "8. Two for one",
+    badges: "◐○○○○○○○○○○○",
+    highlighted_badges: [7],
+    table_title: "Cards to hand out",
+    table_note: "So far 9 1",
+    table: [none, 1, 8, none],
+    picture_title: "The picture",
+    rows: [
+      SeenRow { name: "Ada", marks: [1], coats: [1, 6, 9], pictured: [1, 1, 8] },
+      SeenRow { name: "Ben", coats: [3], pictured: [3, 6] },
+      SeenRow { name: "Cleo", marks: [2], coats: [5], pictured: [5, 9] },
+      SeenRow { name: "Dev" },
+    ],
+    status: "Press a card's number to give that coat to Ada.",
+  }
+}
+
+test "the hallway of a family of seven" {
+  expect seen_after(right.repeat(3) + "9865431").rows == [
+    SeenRow { name: "Ada", marks: [1], coats: [1], pictured: [1, 4] },
+    SeenRow { name: "Ben", marks: [2], coats: [3], pictured: [3, 6] },
+    SeenRow { name: "Cleo", marks: [3], coats: [4], pictured: [5, 9] },
+    SeenRow { name: "Dev", marks: [4], coats: [5], pictured: [8] },
+    SeenRow { name: "Eli", marks: [5], coats: [6] },
+    SeenRow { name: "Fay", marks: [6], coats: [8] },
+    SeenRow { name: "Gus", marks: [7], coats: [9] },
+  ]
+}
+
+test "going backward, the rows that are as they began are ticked" {
+  seen = seen_after(right.repeat(4) + "\tcb")
+  expect seen.table == [none, 7, 5] and seen.picture_title == "How it began"
+  expect seen.rows == [
+    SeenRow { name: "Ada", coats: [1, 6, 9], pictured: [1, 6] },
+    SeenRow { name: "Ben", marks: [2], coats: [3], is_ticked: true, pictured: [3] },
+    SeenRow { name: "Cleo", marks: [3] },
+    SeenRow { name: "Dev" },
+  ]
 }

@@ -1,0 +1,91 @@
+// A helper for tests that reads the game back from a screen of 80 by 24, as a player would. It uses
+// none of the drawing code.
+import extra/tui { Frame }
+import ./closet { Coat }
+
+// One line of the hallway, from left to right.
+pub data SeenRow {
+  name: Text,
+  marks: List<Int> = [],
+  coats: List<Coat> = [],
+  is_ticked: Bool = false,
+  pictured: List<Coat> = [],
+}
+
+pub data Seen {
+  title: Text,
+  badges: Text,
+  highlighted_badges: List<Int>,
+  table_title: Text,
+  table_note: Text,
+  // A space with no card is none.
+  table: List<Coat?>,
+  picture_title: Text,
+  rows: List<SeenRow>,
+  status: Text,
+}
+
+pub fn read_screen(frame: Frame) -> Seen {
+  lines = frame.text().lines().map(line => line.pad_end(80).char_list())
+  Seen {
+    title: text_of(lines[0][25..67]),
+    badges: text_of(lines[0][67..]),
+    highlighted_badges: reversed_columns(frame).map(column => column - 67),
+    table_title: text_of(lines[3][..23]),
+    table_note: text_of(lines[4][..23]),
+    table: read_table(lines[4][23..]),
+    picture_title: text_of(lines[6][57..].filter(cell => cell is not '╔' | '═' | '╗')),
+    // A number or a tick that strays from its child's line shows up as a row with no name.
+    rows: lines[7..20].map(line => read_row(line)).filter(row => row != SeenRow { name: "" }),
+    status: text_of(lines[21]),
+  }
+}
+
+// Returns the line that says what came of the last key.
+pub fn read_message(frame: Frame) -> Text { frame.text().lines()[20].trim() }
+
+fn read_row(line: [Char]) -> SeenRow {
+  SeenRow {
+    name: text_of(line[..5]),
+    marks: line[5..20].filter_map(cell => Int(try cell.to_digit(10))),
+    coats: coats_in(line[20..56]),
+    is_ticked: line.has('✓'),
+    pictured: coats_in(line[56..]),
+  }
+}
+
+fn read_table(line: [Char]) -> List<Coat?> {
+  var places = List<Coat?>()
+  for cells in line.chunks(6) {
+    text = text_of(cells)
+    if text.is_empty() { continue }
+    card = coats_in(cells).first()
+    expect text == if card is some(coat) { "│▐{coat}▌│" } else { "╎   ╎" }
+    places.push(card)
+  }
+
+  places
+}
+
+// Returns the columns of the top line that are drawn in reverse.
+fn reversed_columns(frame: Frame) -> List<Int> {
+  var columns = List<Int>(), column = 0
+  for run in frame.runs()[0] {
+    for _ in run.text.chars {
+      if run.style.reverse { columns.push(column) }
+      column += 1
+    }
+  }
+
+  columns
+}
+
+fn coats_in(cells: [Char]) -> List<Coat> {
+  cells.filter_map(cell => Coat.of(try cell.to_digit(10)))
+}
+
+fn text_of(cells: [Char]) -> Text {
+  var text = ""
+  for cell in cells { text.push_char(cell) }
+  text.trim()
+}

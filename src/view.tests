@@ -1,7 +1,8 @@
 // A Session runs the view with no terminal.
+import ./model { Key, Model }
 import ./orders { every_order }
 import ./puzzles
-import ./screens { Seen, SeenRow, read_screen }
+import ./screens { Seen, SeenRow, read_message, read_screen }
 
 const left = "\x1b[D"
 const right = "\x1b[C"
@@ -217,4 +218,90 @@ test "going backward, the rows that are as they began are ticked" {
     SeenRow { name: "Cleo", marks: [3] },
     SeenRow { name: "Dev" },
   ]
+}
+
+// The game and its model, which get the same keys.
+type Pair { game: Game = Game {}, model: Model = Model {} }
+
+fn Pair.at_puzzle(index: Size) -> Pair {
+  var pair = Pair {}
+  pair.game.session.send_keys(right.repeat(index))
+  for _ in 0..index { pair.model.press(:right) }
+  pair
+}
+
+// Checks the whole screen after this key. It lands the coats without drawing them, to save time.
+fn Pair.press(edit self, key: Key) {
+  @game.session.send_keys(key.typed())
+  _ = @game.frame()
+  while @game.app.flight is not none { @game.app.advance_flight() }
+  @model.press(key)
+  expect read_screen(@game.frame()) == @model.seen()
+}
+
+// Does what the hints on the screen say, and expects a win unless they say that there's no way.
+fn Pair.follow_hints(edit self) {
+  var has_moved = false
+  loop {
+    @game.session.send_keys("h")
+    message = read_message(@game.frame())
+    hint = (message.cut_text("hand out the ").1 else message.cut_text("take back ").1) else {
+      expect @model.is_won() or (message.contains("no way from here") and not has_moved)
+      return
+    }
+
+    key = @model.legal_keys().first_where(key => hint.lower_ascii().starts_with(key.typed()))
+    @press(key else panic("{message} That step can't be taken."))
+    has_moved = true
+  }
+}
+
+// Most keys are refused, so some actions choose among those that aren't.
+type Action = press(Key) | step(u8) | step_to_the_end(u8) | follow_hints
+type Actions = List<Action> where it.size <= 12
+type PuzzleIndex = Int where 0 <= it < 12
+
+test "the whole screen agrees with the model in any play" (first: PuzzleIndex, actions: Actions) {
+  var pair = Pair.at_puzzle(first)
+  for action in actions {
+    match action {
+      :press(key) => pair.press(key)
+      :step(choice) | :step_to_the_end(choice) => while pair.model.legal_keys() is [_, ..] {
+        keys = pair.model.legal_keys()
+        pair.press(keys[choice % keys.size])
+        if action is :step(_) { break }
+      }
+      :follow_hints => pair.follow_hints()
+    }
+  }
+}
+
+// Largest first makes the largest family, and smallest first makes the longest row.
+test "the whole screen agrees with the model in each puzzle's extremes, and as they're undone" {
+  var pair = Pair.at_puzzle(each(0..puzzles.all.size)), steps = 0
+  if each(false, true) { pair.press(:tab) }
+  is_largest_first = each(false, true)
+  while pair.model.legal_keys() is [_, ..] {
+    keys = pair.model.legal_keys()
+    pair.press(keys[if is_largest_first { keys.size - 1 } else { 0 }])
+    steps += 1
+  }
+
+  expect steps == pair.game.app.round.puzzle.cards.size
+  for _ in 0..steps { pair.press(:undo) }
+}
+
+test "the whole screen agrees with the model while every badge is earned" {
+  var pair = Pair {}
+  if each(false, true) { pair.press(:tab) }
+  for _ in 0..2 {
+    for _ in puzzles.all {
+      pair.follow_hints()
+      pair.press(:enter)
+    }
+
+    pair.press(:tab)
+  }
+
+  expect read_screen(pair.game.frame()).badges == "●".repeat(puzzles.all.size)
 }

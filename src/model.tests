@@ -1,0 +1,204 @@
+// A slow, plain version of the game, for tests to compare the screen with. It's written from the
+// spec and the notes, and takes nothing from the real game but the list of puzzles.
+import ./closet { Coat }
+import ./puzzles { Puzzle }
+import ./screens { Seen, SeenRow }
+
+const names: List<Text> = ["Ada", "Ben", "Cleo", "Dev", "Eli", "Fay", "Gus", "Hal", "Ivy"]
+
+pub type Key = number(Coat) | initial(Initial) | undo | restart | tab | left | right | enter
+pub type Initial = Int where 0 <= it <= 3
+
+// The closet after a turn, the card of that turn, and whose row grew or shrank.
+data Turn { rows: List<List<Coat>>, card: Coat, child: Int }
+
+data Place { puzzle: Int = 0, is_forward: Bool = true }
+
+pub data Model {
+  place: Place = Place {},
+  turns_by_place: Map<Place, List<Turn>> = Map(),
+  won: Set<Place> = Set(),
+}
+
+pub fn Model.press(edit self, key: Key) {
+  var turns = @turns()
+  match key {
+    :number(coat) => if @place.is_forward and @cards_left().has(coat) {
+      turns.push(pass_down(@rows(), coat))
+    }
+    :initial(child) => if @givers().has(child) { turns.push(pass_up(@rows(), child)) }
+    :undo => _ = turns.pop()
+    :restart => turns.clear()
+    :tab | :left | :right | :enter => {}
+  }
+
+  @turns_by_place[@place] = turns
+  if @is_won() { @won.add(@place) }
+
+  if key == :tab { @place.is_forward = not @place.is_forward }
+  if key == :left { @place.puzzle = (@place.puzzle + 11) % 12 }
+  if key == :right or (key == :enter and @is_won()) { @place.puzzle = (@place.puzzle + 1) % 12 }
+}
+
+// The keys that would take a step, from the smallest card or the eldest child.
+pub fn Model.legal_keys(self) -> List<Key> {
+  if @place.is_forward { return @cards_left().map(coat => Key.number(coat)) }
+  @givers().map(child => Key.initial(child))
+}
+
+pub fn Model.is_won(self) -> Bool { @rows() == @goal() }
+
+fn Model.puzzle(self) -> read Puzzle { puzzles.all[@place.puzzle] }
+
+fn Model.turns(self) -> List<Turn> { @turns_by_place.get(@place) else [] }
+
+fn Model.rows(self) -> List<List<Coat>> {
+  if @turns().last() is some(turn) { return turn.rows }
+  if @place.is_forward { @puzzle().start.rows } else { @puzzle().picture.rows }
+}
+
+fn Model.goal(self) -> List<List<Coat>> {
+  if @place.is_forward { @puzzle().picture.rows } else { @puzzle().start.rows }
+}
+
+fn Model.cards_left(self) -> List<Coat> { @table().filter_map(card => card) }
+
+// The children who can give a coat back.
+fn Model.givers(self) -> List<Int> {
+  var givers = List<Int>()
+  if @place.is_forward or @turns().size == @puzzle().cards.size { return givers }
+  rows = @rows()
+  for child, row in rows {
+    if row.size > (rows.get(child + 1)?.size else 0) { givers.push(child) }
+  }
+
+  givers
+}
+
+fn Model.table(self) -> List<Coat?> {
+  var table: List<Coat?> = @puzzle().cards.map(card => if @place.is_forward { card } else { none })
+  for at, turn in @turns() {
+    if @place.is_forward {
+      table[table.find(turn.card) else panic("the card was on the table")] = none
+    } else {
+      table[table.size - 1 - at] = turn.card
+    }
+  }
+
+  table
+}
+
+fn pass_down(before: [List<Coat>], card: Coat) -> Turn {
+  var rows = before + [[]], coat = card, child = 0
+  while rows[child].filter(hung => hung > coat).min() is some(displaced) {
+    rows[child] = exchange(rows[child], displaced, coat)
+    coat = displaced
+    child += 1
+  }
+
+  rows[child].push(coat)
+  Turn { rows: rows.filter(row => not row.is_empty()), card, child }
+}
+
+fn pass_up(before: [List<Coat>], child: Int) -> Turn {
+  var rows = copy before
+  var coat = rows[child].pop() else panic("the child has a coat")
+  for elder in reverse 0..child {
+    displaced = rows[elder].filter(hung => hung < coat).max() else panic("there's a smaller coat")
+    rows[elder] = exchange(rows[elder], displaced, coat)
+    coat = displaced
+  }
+
+  Turn { rows: rows.filter(row => not row.is_empty()), card: coat, child }
+}
+
+fn exchange(row: [Coat], leaving: Coat, arriving: Coat) -> List<Coat> {
+  var coats = copy row
+  coats[coats.find(leaving) else panic("the coat is in the row")] = arriving
+  coats.sorted()
+}
+
+// What the screen should show once the coats have stopped moving.
+pub fn Model.seen(self) -> Seen {
+  is_forward = @place.is_forward
+  played = @turns().map(turn => " {turn.card}").join("")
+  Seen {
+    title: "{@place.puzzle + 1}. {@puzzle().title}",
+    badges: List.filled_by(12, puzzle => @badge(puzzle)).join(""),
+    highlighted_badges: [@place.puzzle],
+    table_title: if is_forward { "Cards to hand out" } else { "Cards taken back" },
+    table_note: if not is_forward {
+      "Last one first"
+    } else if played == "" {
+      ""
+    } else {
+      "So far{played}"
+    },
+    table: @table(),
+    picture_title: if is_forward { "The picture" } else { "How it began" },
+    rows: List.filled_by(max(@rows().size, 4), child => @seen_row(child)),
+    status: @status(),
+  }
+}
+
+fn Model.badge(self, puzzle: Int) -> Text {
+  forward = @won.has(Place { puzzle, is_forward: true })
+  backward = @won.has(Place { puzzle, is_forward: false })
+  ["○", "◐", "◑", "●"][Int(forward) + 2 * Int(backward)]
+}
+
+fn Model.seen_row(self, child: Int) -> SeenRow {
+  var marks = List<Int>()
+  for at, turn in @turns() {
+    if turn.child != child { continue }
+    if @place.is_forward { marks.push(at + 1) } else { marks.insert(0, @puzzle().cards.size - at) }
+  }
+
+  coats = @rows().get(child) else []
+  pictured = @goal().get(child) else []
+  SeenRow {
+    name: names[child],
+    marks,
+    coats,
+    is_ticked: coats.size > 0 and coats == pictured,
+    pictured,
+  }
+}
+
+fn Model.status(self) -> Text {
+  if @is_won() {
+    cheer = if @place.is_forward { "Just like the picture!" } else { "Just as it began!" }
+    if @won.size == 24 {
+      return "{cheer} That's every puzzle, both ways. Everyone is warm."
+    }
+
+    if @won.count(place => place.is_forward == @place.is_forward) == 12 {
+      return "{cheer} That's all of them. Press Tab to try the other way."
+    }
+
+    return "{cheer} Press Enter for the next puzzle."
+  }
+
+  if @turns().size == @puzzle().cards.size {
+    goal = if @place.is_forward { "the picture" } else { "how it began" }
+    return "That's every card, but it isn't {goal}. Undo, or restart."
+  }
+
+  if @place.is_forward { return "Press a card's number to give that coat to Ada." }
+  choices = @givers().map(child => "{["a", "b", "c", "d"][child]} for {names[child]}")
+  "Whose last coat goes back? Press {choices.join(", ")}."
+}
+
+// What a terminal sends for this key.
+pub fn Key.typed(self) -> Text {
+  match self {
+    :number(coat) => "{coat}"
+    :initial(child) => ["a", "b", "c", "d"][child]
+    :undo => "u"
+    :restart => "r"
+    :tab => "\t"
+    :left => "\x1b[D"
+    :right => "\x1b[C"
+    :enter => "\r"
+  }
+}

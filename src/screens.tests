@@ -26,7 +26,7 @@ pub data Seen {
 }
 
 pub fn read_screen(frame: Frame) -> Seen {
-  lines = frame.text().lines().map(line => line.pad_end(80).char_list())
+  lines = cells_of(frame)
   Seen {
     title: text_of(lines[0][25..67]),
     badges: text_of(lines[0][67..]),
@@ -35,14 +35,28 @@ pub fn read_screen(frame: Frame) -> Seen {
     table_note: text_of(lines[4][..23]),
     table: read_table(lines[4][23..]),
     picture_title: text_of(lines[6][57..].filter(cell => cell is not '╔' | '═' | '╗')),
-    // A number or a tick that strays from its child's line shows up as a row with no name.
-    rows: lines[7..20].map(line => read_row(line)).filter(row => row != SeenRow { name: "" }),
+    rows: read_rows(frame),
     status: text_of(lines[21]),
   }
 }
 
 // Returns the line that says what came of the last key.
 pub fn read_message(frame: Frame) -> Text { frame.text().lines()[20].trim() }
+
+// A number or a tick that strays from its child's line shows up as a row with no name.
+pub fn read_rows(frame: Frame) -> List<SeenRow> {
+  cells_of(frame)[7..20].map(line => read_row(line)).filter(row => row != SeenRow { name: "" })
+}
+
+// Returns the number at each place, whether it's on a card or on a coat in the air.
+pub fn read_numbers_on_table(frame: Frame, places: Size) -> List<Coat?> {
+  line = cells_of(frame)[4]
+  List.filled_by(places, place => coats_in(line[23 + 6 * place..][..6]).first())
+}
+
+fn cells_of(frame: Frame) -> List<List<Char>> {
+  frame.text().lines().map(line => line.pad_end(80).char_list())
+}
 
 fn read_row(line: [Char]) -> SeenRow {
   SeenRow {

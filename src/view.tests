@@ -1,8 +1,9 @@
 // A Session runs the view with no terminal.
+import ./closet { Coat }
 import ./model { Key, Model }
 import ./orders { every_order }
 import ./puzzles
-import ./screens { Seen, SeenRow, read_message, read_screen }
+import ./screens { Seen, SeenRow, read_message, read_numbers_on_table, read_rows, read_screen }
 
 const left = "\x1b[D"
 const right = "\x1b[C"
@@ -230,13 +231,53 @@ fn Pair.at_puzzle(index: Size) -> Pair {
   pair
 }
 
-// Checks the whole screen after this key. It lands the coats without drawing them, to save time.
+// Checks the whole screen after this key, and both ends of any flight that it starts.
 fn Pair.press(edit self, key: Key) {
-  @game.session.send_keys(key.typed())
-  _ = @game.frame()
-  while @game.app.flight is not none { @game.app.advance_flight() }
+  before = @model.seen()
   @model.press(key)
-  expect read_screen(@game.frame()) == @model.seen()
+  after = @model.seen()
+  @game.session.send_keys(key.typed())
+  first = @game.frame()
+
+  is_step = (key is :number(_) | :initial(_) | :undo) and after != before
+  expect (@game.app.flight is not none) == is_step
+  if is_step {
+    last = @game.land()
+    if after.table.count(card => card is none) > before.table.count(card => card is none) {
+      check_flight(at_table: first, at_hook: last, earlier: before, later: after)
+    } else {
+      check_flight(at_table: last, at_hook: first, earlier: after, later: before)
+    }
+  }
+
+  expect read_screen(@game.frame()) == after
+}
+
+// Ends the flight, and returns its last frame. The others aren't drawn, to save time.
+fn Game.land(edit self) -> Frame {
+  loop {
+    var next = copy @app.flight else panic("a coat is in the air")
+    next.advance()
+    if next.has_landed() { break }
+    @app.advance_flight()
+  }
+
+  last = @frame()
+  @app.advance_flight()
+  last
+}
+
+// At one end of a flight the coat is over its own card's place, and the closet is as it was before
+// the coat was handed down. At the other, that place is empty and every coat is on its new hook.
+fn check_flight(at_table: Frame, at_hook: Frame, earlier: Seen, later: Seen) {
+  expect read_numbers_on_table(at_table, earlier.table.size) == earlier.table
+  expect hung_coats(read_rows(at_table)) == hung_coats(earlier.rows)
+  expect read_screen(at_hook).table == later.table
+  expect hung_coats(read_rows(at_hook)) == hung_coats(later.rows)
+}
+
+fn hung_coats(rows: [SeenRow]) -> List<(Text, List<Coat>)> {
+  rows.filter(row => not row.coats.is_empty()).map(row => (row.name, row.coats))
 }
 
 // Does what the hints on the screen say, and expects a win unless they say that there's no way.

@@ -346,3 +346,22 @@ test "the whole screen agrees with the model while every badge is earned" {
 
   expect read_screen(pair.game.frame()).badges == "●".repeat(puzzles.all.size)
 }
+
+// Takes and undoes every step from here, and goes on from each closet the first time it's met.
+fn Pair.explore(edit self, edit met: Set<List<List<Coat>>>) {
+  if met.has(@game.app.round.closet.rows) { return }
+  met.add(@game.app.round.closet.rows)
+  for key in @model.legal_keys() {
+    @press(key)
+    @explore(edit met)
+    @press(:undo)
+  }
+}
+
+test "the whole screen agrees with the model for every closet that each puzzle can reach" {
+  set_time_limit(120s)
+  var pair = Pair.at_puzzle(each(0..puzzles.all.size)), met = Set<List<List<Coat>>>()
+  if each(false, true) { pair.press(:tab) }
+  pair.explore(edit met)
+  expect met.has(pair.game.app.round.goal().rows)
+}

@@ -56,10 +56,7 @@ fn new_round(puzzle_index: Size, direction: Direction) -> Round {
   // No badge is given just for looking at a puzzle.
   claim not result.is_solved()
 
-  round = Round(puzzles.all[puzzle_index], direction)
-  proof puzzles.every_puzzle_has_cards()
-  proof if round.is_solved() { a_win_uses_the_whole_spread(round) }
-  round
+  Round(puzzles.all[puzzle_index], direction)
 }
 
 pub fn App.has_solved(self, puzzle_index: Size, direction: Direction) -> Bool {
@@ -135,6 +132,8 @@ pub fn App.undo(edit self) {
 
   @show(flight_of_last_step(@round, if @round.direction == :forward { :up } else { :down }))
   _ = @round.undo()
+
+  // An undo leaves a turn to take, so it can't win the round.
   proof if @round.is_solved() { a_win_uses_the_whole_spread(@round) }
 }
 

@@ -18,12 +18,7 @@ pub fn Closet.of(coats: [Coat]) -> Closet {
   claim result.rows == after_order([], coats)
 
   var closet = Closet {}
-  for at, coat in coats {
-    invariant closet.rows == after_order([], coats[..at])
-
-    _ = closet.hand_down(coat)
-  }
-
+  for coat in coats { _ = closet.hand_down(coat) }
   closet
 }
 

@@ -109,12 +109,3 @@ pub const all: List<Puzzle> = [
     answer: [7, 9, 6, 8, 2, 6, 3],
   ),
 ]
-
-// The build works this out, since a proof can't see inside the list.
-const all_have_cards: Bool = all.all(puzzle => not puzzle.cards.is_empty())
-
-pub proof fn every_puzzle_has_cards() {
-  claim every puzzle in all { puzzle.cards.size > 0 }
-
-  prove all_have_cards
-}

@@ -76,8 +76,6 @@ pub fn Round.cards_left(self) -> List<Coat?> {
   cards = @puzzle.cards
   var places = List<Coat?>()
   for place, coat in cards {
-    invariant places.size == place
-    invariant every at, card in places { card is none or card == cards[at] }
     invariant every size: Coat {
       places.count_of(size)
         == max(cards[..place].count_of(size) - coats_of(@steps).count_of(size), 0)

@@ -12,7 +12,6 @@ pub fn hints_lead_to_a_win(round: Round) -> Bool {
 pub fn puzzle_can_be_won(puzzle: Puzzle, direction: Direction) -> Bool {
   claim result
 
-  proof cards_lead_to_the_picture(puzzle)
   follow_hints(Round(puzzle, direction))
 }
 
@@ -23,6 +22,7 @@ pub fn no_hint_means_no_way(round: Round, steps: [Step]) -> Bool {
   if round.is_solved() or next_step(round) is not none { return true }
   var played = copy round
   for step in steps {
+    // A lost round stays lost.
     invariant not can_be_won(played)
 
     proof no_step_saves_a_lost_round(played, step)
@@ -54,20 +54,6 @@ fn play(edit round: Round, step: Step) -> Bool {
   if round.direction == :forward { round.hand_out(step.coat) } else { round.unpick(step.child) }
 }
 
-proof fn cards_lead_to_the_picture(puzzle: Puzzle) {
-  claim leads_to(puzzle.start.rows, puzzle.picture.rows, puzzle.cards.size)
-
-  prove every order: List<Coat> {
-    if is_permutation(order, puzzle.cards)
-        and after_order(puzzle.start.rows, order) == puzzle.picture.rows {
-      leads_to(puzzle.start.rows, puzzle.picture.rows, puzzle.cards.size)
-    }
-  } by {
-    permutation_size(order, puzzle.cards)
-    is_a_way(puzzle.start.rows, order)
-  }
-}
-
 proof fn a_won_round_can_be_won(round: Round) {
   claim if round.is_solved() { can_be_won(round) }
 
@@ -91,7 +77,6 @@ proof fn no_step_saves_a_lost_round(round: Round, step: Step) {
       not is_way(order, handed_down(rows, step.coat), round.puzzle.picture.rows, turns)
     } by {
       orders_join(rows, [step.coat], order.coats)
-      is_a_way(rows, [step.coat] + order.coats)
     }
   } else if is_corner(rows, step.child) {
     taking_back_is_undone(rows, step.child)
@@ -119,7 +104,6 @@ proof fn a_route_begins_with_a_good_card(round: Round, order: [Coat]) {
     an_order_adds_its_coats(round.puzzle.start.rows, order_of(round))
     an_order_adds_its_coats(round.closet.rows, order)
     orders_join(round.closet.rows, [order[0]], order[1..])
-    is_a_way(handed_down(round.closet.rows, order[0]), order[1..])
   }
 }
 
@@ -158,7 +142,6 @@ proof fn last_coat_comes_back(earlier: [[Coat]], order: [Coat]) {
 
   an_order_keeps_tidy(earlier, order[..order.size - 1])
   handing_down_is_undone(after_order(earlier, order[..order.size - 1]), order[order.size - 1])
-  is_a_way(earlier, order[..order.size - 1])
 }
 
 proof fn an_order_keeps_tidy(rows: [[Coat]], order: [Coat]) {
@@ -174,7 +157,4 @@ proof fn an_order_keeps_tidy(rows: [[Coat]], order: [Coat]) {
 // Names the order that `leads_to` says exists.
 proof fn is_a_way(earlier: [[Coat]], order: [Coat]) {
   claim leads_to(earlier, after_order(earlier, order), order.size)
-
-  spec way = Order { coats: order }
-  prove is_way(way, earlier, after_order(earlier, order), order.size)
 }

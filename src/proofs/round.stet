@@ -20,7 +20,6 @@ pub proof fn a_win_uses_the_whole_spread(round: Round) {
 
   steps_are_an_order(round)
   an_order_adds_its_coats(round.puzzle.start.rows, order_of(round))
-  permutation_size(order_of(round), round.puzzle.cards)
 }
 
 // The cards that a won backward round took back win the puzzle forward, as they lie on the table.
@@ -32,21 +31,16 @@ pub fn returned_cards_win_forward(backward: Round) -> Bool {
   var forward = Round(backward.puzzle, :forward)
   spec order = order_of(backward)
   for at, card in backward.cards_taken_back() {
-    invariant forward.puzzle == backward.puzzle and forward.direction == :forward
     invariant coats_of(forward.steps) == order[..at]
 
     coat = card else return false
     prove coat == order[at]
-    prove order.count_of(coat) == forward.puzzle.cards.count_of(coat)
     prove order[..at].count_of(coat) < order.count_of(coat)
-    prove forward.steps.count(step => step.coat == coat) == coats_of(forward.steps).count_of(coat)
     if not forward.hand_out(coat) { return false }
   }
 
   proof steps_are_an_order(forward)
   prove order_of(forward) == order
-  prove order_of(backward) == order
-  prove forward.closet.rows == forward.puzzle.picture.rows
   forward.is_solved()
 }
 

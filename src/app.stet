@@ -5,7 +5,7 @@ import ./family
 import ./flight { Flight, Way }
 import ./hints
 import ./puzzles
-import ./round { Direction, Round, Step, a_win_uses_the_whole_spread, coats_of }
+import ./round { Direction, Round, Step, coats_of }
 
 pub type App {
   pub readonly puzzle_index: Size = 0,
@@ -132,9 +132,6 @@ pub fn App.undo(edit self) {
 
   @show(flight_of_last_step(@round, if @round.direction == :forward { :up } else { :down }))
   _ = @round.undo()
-
-  // An undo leaves a turn to take, so it can't win the round.
-  proof if @round.is_solved() { a_win_uses_the_whole_spread(@round) }
 }
 
 fn App.show(edit self, take flight: Flight) {

@@ -140,6 +140,7 @@ pub fn Round.undo(edit self) -> Step? {
   claim result == (old @steps).last()
   claim @steps == (old @steps)[..max((old @steps).size - 1, 0)]
   claim @puzzle == old @puzzle and @direction == old @direction
+  claim if result is not none { not @is_solved() }
 
   step = try @steps.pop()
   match @direction {
@@ -151,6 +152,12 @@ pub fn Round.undo(edit self) -> Step? {
     :backward => _ = @closet.hand_down(step.coat)
   }
 
+  // A card is left over, and a win would have used them all.
+  prove if @direction == :forward {
+    order_of(self).count_of(step.coat) < @puzzle.cards.count_of(step.coat)
+  }
+
+  proof if @is_solved() { a_win_uses_the_whole_spread(self) }
   step
 }
 

@@ -23,5 +23,9 @@
 - The family never runs out: a coat that the youngest passes down starts a row for another child.
 - Going backward, a child can give a coat back only while they have more than the next child, and
   there are as many steps as the puzzle has cards.
-- Leaving a puzzle or changing direction keeps the round as it stood. Restarting keeps its badge.
+- Leaving a puzzle or changing direction keeps the round as it stood.
+- Only a win earns a badge, and undoing or restarting keeps it.
+- A card keeps its place on the table, and of two of one size, the left one goes first. Cards that
+  are taken back fill the table from the right.
+- A row of the picture is ticked while that child's coats match it exactly.
 - In a window smaller than 80 by 24, no key works but those that quit.

@@ -51,9 +51,33 @@ These hold for any closet and any cards, and not just for the twelve puzzles.
 - Undo after a step in either direction restores the whole round.
 - A round is won exactly when its closet is the picture, or going backward the starting closet,
   whatever order led there.
+- Every puzzle can be won in both directions, and a win uses each card of the spread exactly once.
+- The cards taken back in a won backward round are exactly the spread. Handed out from left to
+  right, they win the puzzle forward.
+- Going forward, the table holds exactly the cards that can still be handed out.
+- A hinted step can be taken, and following the hints from there wins. The hint says that there's no
+  way only if no steps win without an undo. Its search always ends.
+
+These hold for the game with its twelve puzzles, whatever the player has done.
+- A won round has the badge for its own puzzle and direction. No badge is gained in any other way,
+  and none is lost. No round begins won.
+- A round that's left comes back as it stood, under its own puzzle and direction. Only a step, an
+  undo or a restart changes a round, and then only the one that's being played.
+- A step that the rules allow is taken, and any other leaves the round as it was.
+
+The proofs stop at the game's state, so they don't say which key does what, or how anything is
+drawn. They cover the choice of hint, but not the wording that names its card or child. Apart from a
+backward step in a closet, they don't rule out a panic.
+
+## What's checked at run time
+- Indexes and arithmetic, and that a step is only asked of a round that's going that way.
 
 ## What's only tested
-- Every puzzle can be won in both directions, and the hint is right. The tests try every position
-  that each puzzle can reach.
-- The keys, the screen, the pencil marks as they're drawn, the moving coats and the badges.
+- The keys and the screen. After each key, the tests read back the coats, picture, cards, pencil
+  marks, ticks, badges and status line, and compare them with a plain model of the game. They do so
+  in generated play, and for every closet that each puzzle can reach in either direction.
+- That a moving coat begins and ends at the right card and hook, in those same games. Its path in
+  between, the messages and the rules page are tested by examples. Colors aren't tested.
+- That a hint on the screen names the right key, and that the twelve puzzles fit the screen and need
+  no keys beyond d.
 - That the terminal is put back after a quit or a signal.

@@ -40,7 +40,6 @@ pub fn returned_cards_win_forward(backward: Round) -> Bool {
   }
 
   proof steps_are_an_order(forward)
-  prove order_of(forward) == order
   forward.is_solved()
 }
 

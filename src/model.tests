@@ -4,6 +4,7 @@ import ./closet { Coat }
 import ./puzzles { Puzzle }
 import ./screens { Seen, SeenRow }
 
+const puzzle_count = puzzles.all.size
 const names: List<Text> = ["Ada", "Ben", "Cleo", "Dev", "Eli", "Fay", "Gus", "Hal", "Ivy"]
 
 pub type Key = number(Coat) | initial(Initial) | undo | restart | tab | left | right | enter
@@ -36,8 +37,10 @@ pub fn Model.press(edit self, key: Key) {
   if @is_won() { @won.add(@place) }
 
   if key == :tab { @place.is_forward = not @place.is_forward }
-  if key == :left { @place.puzzle = (@place.puzzle + 11) % 12 }
-  if key == :right or (key == :enter and @is_won()) { @place.puzzle = (@place.puzzle + 1) % 12 }
+  if key == :left { @place.puzzle = (@place.puzzle - 1).floor_mod(puzzle_count) }
+  if key == :right or (key == :enter and @is_won()) {
+    @place.puzzle = (@place.puzzle + 1) % puzzle_count
+  }
 }
 
 // The keys that would take a step, from the smallest card or the eldest child.
@@ -124,7 +127,7 @@ pub fn Model.seen(self) -> Seen {
   played = @turns().map(turn => " {turn.card}").join("")
   Seen {
     title: "{@place.puzzle + 1}. {@puzzle().title}",
-    badges: List.filled_by(12, puzzle => @badge(puzzle)).join(""),
+    badges: List.filled_by(puzzle_count, puzzle => @badge(puzzle)).join(""),
     highlighted_badges: [@place.puzzle],
     table_title: if is_forward { "Cards to hand out" } else { "Cards taken back" },
     table_note: if not is_forward {
@@ -168,11 +171,11 @@ fn Model.seen_row(self, child: Int) -> SeenRow {
 fn Model.status(self) -> Text {
   if @is_won() {
     cheer = if @place.is_forward { "Just like the picture!" } else { "Just as it began!" }
-    if @won.size == 24 {
+    if @won.size == 2 * puzzle_count {
       return "{cheer} That's every puzzle, both ways. Everyone is warm."
     }
 
-    if @won.count(place => place.is_forward == @place.is_forward) == 12 {
+    if @won.count(place => place.is_forward == @place.is_forward) == puzzle_count {
       return "{cheer} That's all of them. Press Tab to try the other way."
     }
 

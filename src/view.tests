@@ -300,7 +300,7 @@ fn Pair.follow_hints(edit self) {
 // Most keys are refused, so some actions choose among those that aren't.
 type Action = press(Key) | step(u8) | step_to_the_end(u8) | follow_hints
 type Actions = List<Action> where it.size <= 12
-type PuzzleIndex = Int where 0 <= it < 12
+type PuzzleIndex = Int where 0 <= it < puzzles.all.size
 
 test "the whole screen agrees with the model in any play" (first: PuzzleIndex, actions: Actions) {
   var pair = Pair.at_puzzle(first)

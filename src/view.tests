@@ -57,6 +57,10 @@ test "undo and restart put the screen back" {
   expect screen_after("u").contains("There's nothing to undo.")
 }
 
+test "Backspace undoes a step on a terminal that sends it as Ctrl-H" {
+  expect seen_after("6\x08").table == [3, 6]
+}
+
 test "Enter goes on only once the puzzle is solved" {
   expect screen_after("6\r").contains("1. First frost")
   expect screen_after("63\r").contains("2. Room on the rail")

@@ -61,6 +61,14 @@ test "Backspace undoes a step on a terminal that sends it as Ctrl-H" {
   expect seen_after("6\x08").table == [3, 6]
 }
 
+// Backspace, the arrows and Enter depend on the terminal and its modes. The other keys don't.
+test "a key does the same, however the terminal sends it" {
+  (usual, other) = each(("\x7f", "\x08"), (left, "\x1bOD"), (right, "\x1bOC"), ("\r", "\x1bOM"))
+  win = each("63", "\tba")
+  expect seen_after(win + usual) != seen_after(win)
+  expect screen_after(win + other) == screen_after(win + usual)
+}
+
 test "Enter goes on only once the puzzle is solved" {
   expect screen_after("6\r").contains("1. First frost")
   expect screen_after("63\r").contains("2. Room on the rail")

@@ -43,13 +43,18 @@ fn handle_keys(edit app: App) {
   }
 
   if ui.is_pressed(:tab) { app.turn_around() }
-  if ui.is_pressed(:char('u')) or ui.is_pressed(:backspace) { app.undo() }
+  if ui.is_pressed(:char('u')) or is_backspace_pressed() { app.undo() }
   if ui.is_pressed(:char('r')) { app.restart() }
   if ui.is_pressed(:char('h')) { app.ask_for_hint() }
   if ui.is_pressed(:char('?')) { app.open_rules() }
   if ui.is_pressed(:right) { app.change_puzzle(1) }
   if ui.is_pressed(:left) { app.change_puzzle(-1) }
   if app.round.is_solved() and ui.is_pressed(:enter) { app.change_puzzle(1) }
+}
+
+// Some terminals send Backspace as Ctrl-H.
+fn is_backspace_pressed() -> Bool {
+  ui.is_pressed(:backspace) or ui.is_pressed(:char('h'), mods: :ctrl)
 }
 
 fn rules_dialog(edit app: App) {

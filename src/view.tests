@@ -104,6 +104,14 @@ test "a backward round can be undone, restarted and lost" {
   expect screen_after(right.repeat(4) + "\tacb").contains("it isn't how it began")
 }
 
+test "a backward round that took back the wrong coats doesn't say that it has every card" {
+  // This puzzle's cards are 5, 7 and 9.
+  keys = right.repeat(4) + "\tacb"
+  expect seen_after(keys).table == [6, 5, 7]
+  expect not screen_after(keys).contains("every card")
+  expect not screen_after(keys + "a").contains("All the cards")
+}
+
 test "a step that can't be taken says why" {
   expect screen_after("\ta").contains("Ada can't have fewer coats than Ben.")
   expect screen_after("\tc").contains("Cleo has no coats.")

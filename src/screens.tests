@@ -54,6 +54,12 @@ pub fn read_numbers_on_table(frame: Frame, places: Size) -> List<Coat?> {
   List.filled_by(places, place => coats_in(line[23 + 6 * place..][..6]).first())
 }
 
+// Returns the cards that have been handed out, or going backward, taken back.
+pub fn read_cards_played(frame: Frame) -> List<Coat> {
+  line = cells_of(frame)[4]
+  coats_in(if frame.text().contains("Cards taken back") { line[23..] } else { line[..23] })
+}
+
 fn cells_of(frame: Frame) -> List<List<Char>> {
   frame.text().lines().map(line => line.pad_end(80).char_list())
 }

@@ -3,7 +3,9 @@ import ./closet { Coat }
 import ./model { Key, Model }
 import ./orders { every_order }
 import ./puzzles
-import ./screens { Seen, SeenRow, read_message, read_numbers_on_table, read_rows, read_screen }
+import ./screens {
+  Seen, SeenRow, read_cards_played, read_message, read_numbers_on_table, read_rows, read_screen,
+}
 
 const left = "\x1b[D"
 const right = "\x1b[C"
@@ -270,7 +272,17 @@ fn Pair.press(edit self, key: Key) {
     }
   }
 
-  expect read_screen(@game.frame()) == after
+  frame = @game.frame()
+  expect read_screen(frame) == after
+  check_talk_of_every_card(frame, @game.app.round.puzzle.cards)
+}
+
+// The model has the game's own wording, so agreeing with it doesn't make the words true.
+fn check_talk_of_every_card(frame: Frame, spread: [Coat]) {
+  words = frame.text().lower_ascii()
+  if words.contains("every card") or words.contains("all the cards") {
+    expect read_cards_played(frame).sorted() == spread
+  }
 }
 
 // Ends the flight, and returns its last frame. The others aren't drawn, to save time.

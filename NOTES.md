@@ -22,7 +22,8 @@
 - A coat of the same size isn't larger, so it stays where it is.
 - The family never runs out: a coat that the youngest passes down starts a row for another child.
 - Going backward, a child can give a coat back only while they have more than the next child, and
-  there are as many steps as the puzzle has cards.
+  there are as many steps as the puzzle has cards. A coat that isn't in the spread can come back
+  too, and then the round can't be won without an undo.
 - Leaving a puzzle or changing direction keeps the round as it stood.
 - Only a win earns a badge, and undoing or restarting keeps it.
 - A card keeps its place on the table, and of two of one size, the left one goes first. Cards that

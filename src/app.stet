@@ -109,7 +109,7 @@ pub fn App.unpick(edit self, child: Child) {
     award_badge(edit @solved, @puzzle_index, @round)
     @show(flight_of_last_step(@round, :up))
   } else if @round.turns_left() == 0 {
-    @message = "All the cards are back on the table."
+    @message = "There's no room on the table for another card."
   } else if child >= @round.closet.rows.size {
     @message = "{name} has no coats."
   } else {

@@ -183,8 +183,11 @@ fn Model.status(self) -> Text {
   }
 
   if @turns().size == @puzzle().cards.size {
-    goal = if @place.is_forward { "the picture" } else { "how it began" }
-    return "That's every card, but it isn't {goal}. Undo, or restart."
+    if @place.is_forward {
+      return "That's every card, but it isn't the picture. Undo, or restart."
+    }
+
+    return "The table is full, but the closet isn't how it began. Undo, or restart."
   }
 
   if @place.is_forward { return "Press a card's number to give that coat to Ada." }

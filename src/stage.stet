@@ -141,8 +141,12 @@ fn status(app: App) -> Run {
   }
 
   if round.turns_left() == 0 {
-    goal = if round.direction == :forward { "the picture" } else { "how it began" }
-    return Run { text: "That's every card, but it isn't {goal}. Undo, or restart.", style: warning }
+    loss = match round.direction {
+      :forward => "That's every card, but it isn't the picture."
+      :backward => "The table is full, but the closet isn't how it began."
+    }
+
+    return Run { text: "{loss} Undo, or restart.", style: warning }
   }
 
   if round.direction == :forward {

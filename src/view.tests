@@ -103,7 +103,7 @@ test "a backward round can be undone, restarted and lost" {
   undone = screen_after("\tbauu")
   expect undone.replace("◑", "○").replace(" Ada gets 3, Ben 6.", "") == screen_after("\t")
   expect screen_after("\tbr") == screen_after("\t")
-  expect screen_after(right.repeat(4) + "\tacb").contains("it isn't how it began")
+  expect screen_after(right.repeat(4) + "\tacb").contains("the closet isn't how it began")
 }
 
 test "a backward round that took back the wrong coats doesn't say that it has every card" {
@@ -117,7 +117,7 @@ test "a backward round that took back the wrong coats doesn't say that it has ev
 test "a step that can't be taken says why" {
   expect screen_after("\ta").contains("Ada can't have fewer coats than Ben.")
   expect screen_after("\tc").contains("Cleo has no coats.")
-  expect screen_after("\tbaa").contains("All the cards are back on the table.")
+  expect screen_after("\tbaa").contains("There's no room on the table for another card.")
   expect screen_after("\t6").contains("Going backward, you choose a child.")
   expect screen_after("a").contains("New coats always go to Ada.")
 }

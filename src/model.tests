@@ -10,8 +10,23 @@ const names: List<Text> = ["Ada", "Ben", "Cleo", "Dev", "Eli", "Fay", "Gus", "Ha
 pub type Key = number(Coat) | initial(Initial) | undo | restart | tab | left | right | enter
 pub type Initial = Int where 0 <= it <= 3
 
-// The closet after a turn, the card of that turn, and whose row grew or shrank.
-data Turn { rows: List<List<Coat>>, card: Coat, child: Int }
+// The closet after a turn, and the coat that each child got or gave back, with the eldest's first.
+data Turn { rows: List<List<Coat>>, passed: List<Coat> }
+
+fn Turn.card(self) -> Coat { @passed[0] }
+
+// Whose row grew or shrank.
+fn Turn.child(self) -> Int { @passed.size - 1 }
+
+fn Turn.account(self, is_down: Bool) -> Text {
+  parts = List.filled_by(@passed.size, at => {
+    child = if is_down { at } else { @child() - at }
+    verb = if at > 0 { "" } else if is_down { " gets" } else { " gives back" }
+    "{names[child]}{verb} {@passed[child]}"
+  })
+
+  parts.join(", ") + "."
+}
 
 data Place { puzzle: Int = 0, is_forward: Bool = true }
 
@@ -19,9 +34,12 @@ pub data Model {
   place: Place = Place {},
   turns_by_place: Map<Place, List<Turn>> = Map(),
   won: Set<Place> = Set(),
+  // What came of the last key.
+  message: Text = "",
 }
 
 pub fn Model.press(edit self, key: Key) {
+  @message = @message_after(key)
   var turns = @turns()
   match key {
     :number(coat) => if @place.is_forward and @cards_left().has(coat) {
@@ -40,6 +58,24 @@ pub fn Model.press(edit self, key: Key) {
   if key == :left { @place.puzzle = (@place.puzzle - 1).floor_mod(puzzle_count) }
   if key == :right or (key == :enter and @is_won()) {
     @place.puzzle = (@place.puzzle + 1) % puzzle_count
+  }
+}
+
+fn Model.message_after(self, key: Key) -> Text {
+  is_forward = @place.is_forward
+  match key {
+    :number(_) if not is_forward =>
+      "Going backward, you choose a child. Press Tab to hand out cards."
+    :number(coat) if @cards_left().has(coat) => pass_down(@rows(), coat).account(is_down: true)
+    :number(coat) => "There's no {coat} on the table."
+    :initial(_) if is_forward => "New coats always go to Ada. Press Tab to unpick the picture."
+    :initial(child) if @givers().has(child) => pass_up(@rows(), child).account(is_down: false)
+    :initial(_) if not @table().has(none) => "There's no room on the table for another card."
+    :initial(child) if child >= @rows().size => "{names[child]} has no coats."
+    :initial(child) => "{names[child]} can't have fewer coats than {names[child + 1]}."
+    :undo => @turns().last()?.account(is_down: not is_forward) else "There's nothing to undo."
+    :enter if not @is_won() => @message
+    :restart | :tab | :left | :right | :enter => ""
   }
 }
 
@@ -82,9 +118,9 @@ fn Model.table(self) -> List<Coat?> {
   var table: List<Coat?> = @puzzle().cards.map(card => if @place.is_forward { card } else { none })
   for at, turn in @turns() {
     if @place.is_forward {
-      table[table.find(turn.card) else panic("the card was on the table")] = none
+      table[table.find(turn.card()) else panic("the card was on the table")] = none
     } else {
-      table[table.size - 1 - at] = turn.card
+      table[table.size - 1 - at] = turn.card()
     }
   }
 
@@ -93,26 +129,30 @@ fn Model.table(self) -> List<Coat?> {
 
 fn pass_down(before: [List<Coat>], card: Coat) -> Turn {
   var rows = before + [[]], coat = card, child = 0
+  var passed: List<Coat> = [card]
   while rows[child].filter(hung => hung > coat).min() is some(displaced) {
     rows[child] = exchange(rows[child], displaced, coat)
     coat = displaced
+    passed.push(coat)
     child += 1
   }
 
   rows[child].push(coat)
-  Turn { rows: rows.filter(row => not row.is_empty()), card, child }
+  Turn { rows: rows.filter(row => not row.is_empty()), passed }
 }
 
 fn pass_up(before: [List<Coat>], child: Int) -> Turn {
   var rows = copy before
   var coat = rows[child].pop() else panic("the child has a coat")
+  var passed: List<Coat> = [coat]
   for elder in reverse 0..child {
     displaced = rows[elder].filter(hung => hung < coat).max() else panic("there's a smaller coat")
     rows[elder] = exchange(rows[elder], displaced, coat)
     coat = displaced
+    passed.insert(0, coat)
   }
 
-  Turn { rows: rows.filter(row => not row.is_empty()), card: coat, child }
+  Turn { rows: rows.filter(row => not row.is_empty()), passed }
 }
 
 fn exchange(row: [Coat], leaving: Coat, arriving: Coat) -> List<Coat> {
@@ -124,7 +164,7 @@ fn exchange(row: [Coat], leaving: Coat, arriving: Coat) -> List<Coat> {
 // What the screen should show once the coats have stopped moving.
 pub fn Model.seen(self) -> Seen {
   is_forward = @place.is_forward
-  played = @turns().map(turn => " {turn.card}").join("")
+  played = @turns().map(turn => " {turn.card()}").join("")
   Seen {
     title: "{@place.puzzle + 1}. {@puzzle().title}",
     badges: List.filled_by(puzzle_count, puzzle => @badge(puzzle)).join(""),
@@ -153,7 +193,7 @@ fn Model.badge(self, puzzle: Int) -> Text {
 fn Model.seen_row(self, child: Int) -> SeenRow {
   var marks = List<Int>()
   for at, turn in @turns() {
-    if turn.child != child { continue }
+    if turn.child() != child { continue }
     if @place.is_forward { marks.push(at + 1) } else { marks.insert(0, @puzzle().cards.size - at) }
   }
 

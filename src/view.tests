@@ -274,6 +274,7 @@ fn Pair.press(edit self, key: Key) {
 
   frame = @game.frame()
   expect read_screen(frame) == after
+  expect read_message(frame) == @model.message
   check_talk_of_every_card(frame, @game.app.round.puzzle.cards)
 }
 
@@ -312,12 +313,18 @@ fn hung_coats(rows: [SeenRow]) -> List<(Text, List<Coat>)> {
   rows.filter(row => not row.coats.is_empty()).map(row => (row.name, row.coats))
 }
 
+// The model can't choose a hint, but it knows how long one should stay on the screen.
+fn Pair.ask_for_hint(edit self) -> Text {
+  @game.session.send_keys("h")
+  @model.message = read_message(@game.frame())
+  @model.message
+}
+
 // Does what the hints on the screen say, and expects a win unless they say that there's no way.
 fn Pair.follow_hints(edit self) {
   var has_moved = false
   loop {
-    @game.session.send_keys("h")
-    message = read_message(@game.frame())
+    message = @ask_for_hint()
     hint = (message.cut_text("hand out the ").1 else message.cut_text("take back ").1) else {
       expect @model.is_won() or (message.contains("no way from here") and not has_moved)
       return
@@ -347,6 +354,21 @@ test "the whole screen agrees with the model in any play" (first: PuzzleIndex, a
       :follow_hints => pair.follow_hints()
     }
   }
+}
+
+test "a hint leaves the screen with the position that it was for" {
+  var pair = Pair.at_puzzle(1)
+  if each(false, true) { pair.press(:tab) }
+  pair.press(pair.model.legal_keys()[1])
+  expect pair.ask_for_hint().starts_with("Hint")
+  pair.press(each(pair.model.legal_keys()[0], :undo, :restart, :tab, :left, :right))
+  expect not pair.game.screen().contains("Hint")
+}
+
+test "each child's key says what came of it, in every puzzle" {
+  var pair = Pair.at_puzzle(each(0..puzzles.all.size))
+  pair.press(:tab)
+  for child in 0..4 { pair.press(:initial(child)) }
 }
 
 // Largest first makes the largest family, and smallest first makes the longest row.

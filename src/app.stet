@@ -39,14 +39,14 @@ pub type App {
   claim every key, round in @set_aside { not round.is_solved() or @solved.has(key) }
   claim every method {
     every key: (Size, Direction) {
-      @solved.has(key)
-        == ((old @solved).has(key)
+      @has_solved(key.0, key.1)
+        == ((old self).has_solved(key.0, key.1)
           or (key == (@puzzle_index, @round.direction) and @round.is_solved()))
     }
   }
 
 pub fn App.new() -> App {
-  claim result.solved.is_empty()
+  claim every key: (Size, Direction) { not result.has_solved(key.0, key.1) }
   claim result.round.steps.is_empty() and result.set_aside.is_empty()
 
   App { round: new_round(0, :forward) }

@@ -19,6 +19,13 @@ test "q quits, and the terminal is put back" {
   expect Stdout.out.contains("First frost")
 }
 
+test "a move that's made just after Esc isn't lost" {
+  run_as_written()
+  Stdin.after(1s, "?\x1b6")
+  Stdin.after(2s, "q")
+  expect main() == 0 and Stdout.out.contains("So far 6")
+}
+
 test "Ctrl-C isn't a success" {
   run_as_written()
   Stdin.after(1s, "\x03")

@@ -3,6 +3,7 @@ import extra/term_ui as ui
 import extra/tui { Frame }
 import ./app { App }
 import ./family
+import ./round { Direction }
 import ./stage
 
 const flight_tick = 35ms
@@ -17,6 +18,11 @@ const rules = """
 
 // This runs again after every key or timer, so it changes the state only inside a handler.
 pub fn show(edit app: App) {
+  // App's own claims bind its methods, but wouldn't stop a key from replacing the whole game.
+  claim every key: (Size, Direction) {
+    not (old app).has_solved(key.0, key.1) or app.has_solved(key.0, key.1)
+  }
+
   ui.with_size((columns, rows) => {
     if columns < stage.columns or rows < stage.rows {
       ui.text(

@@ -188,6 +188,13 @@ test "? shows all of the rules, and the game waits until they're closed" {
   expect screen_after("?6" + each("\r", "\x1b", "?")) == screen_after("")
 }
 
+test "reading the rules changes nothing, whichever key is pressed meanwhile" {
+  played = "63\r5\ta"
+  stray = each("a", "b", "u", "\x7f", "r", "h", "\t", left, right)
+  expect screen_after("{played}?{stray}?") == screen_after(played)
+  expect screen_after("{played}?{stray}?\t") == screen_after("{played}\t")
+}
+
 test "q quits from the game, the rules and a small window" {
   var game = Game {}
   game.session.resize(each((80, 24), (10, 2), (0, 0)))

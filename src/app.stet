@@ -1,6 +1,6 @@
 // The state of the game, and what the player can do to it. This module knows nothing about keys or
 // the screen.
-import ./closet { Child, Coat, is_corner, returned_coat }
+import ./closet { Child, Coat, is_corner, max_children, returned_coat }
 import ./family
 import ./flight { Flight, Way }
 import ./hints
@@ -25,6 +25,7 @@ pub type App {
   claim every key, round in @set_aside {
     key.0 < puzzles.all.size and round.puzzle == puzzles.all[key.0] and round.direction == key.1
   }
+  claim if @flight is some(flight) { not flight.has_landed() }
   // Only a step, an undo or a restart changes a round, and then only the one that's being played.
   claim every method { keeps_other_rounds(old self, self) }
   claim every method except [hand_out, unpick, undo, restart] {
@@ -53,6 +54,8 @@ pub fn App.new() -> App {
 }
 
 fn new_round(puzzle_index: Size, direction: Direction) -> Round {
+  require puzzle_index < puzzles.all.size
+
   // No badge is given just for looking at a puzzle.
   claim not result.is_solved()
 
@@ -93,6 +96,8 @@ pub fn App.hand_out(edit self, coat: Coat) {
 }
 
 pub fn App.unpick(edit self, child: Child) {
+  require child < max_children
+
   spec before = old @round
   claim if before.direction == :backward
       and before.turns_left() > 0
@@ -135,6 +140,8 @@ pub fn App.undo(edit self) {
 }
 
 fn App.show(edit self, take flight: Flight) {
+  require not flight.has_landed()
+
   @message = flight.summary()
   @flight = flight
 }
@@ -146,7 +153,9 @@ pub fn App.advance_flight(edit self) {
 }
 
 fn flight_of_last_step(round: Round, way: Way) -> Flight {
-  step = round.steps.last() else panic("the round has a step")
+  require not round.steps.is_empty()
+
+  step = round.steps[round.steps.size - 1]
   if round.direction == :backward {
     return Flight(round.closet, step.coat, round.turns_left(), way)
   }
@@ -175,7 +184,7 @@ pub fn App.ask_for_hint(edit self) {
       hints.is_good_card(@round, coat) and @message == card_hint(coat)
     }
   } else {
-    any child: Child {
+    any child in 0..max_children {
       hints.is_good_child(@round, child) and @message == child_hint(child)
     }
   }
@@ -190,7 +199,11 @@ pub fn App.ask_for_hint(edit self) {
 
 fn card_hint(coat: Coat) -> Text { "Hint: hand out the {coat} next." }
 
-fn child_hint(child: Child) -> Text { "Hint: take back {family.name(child)}'s last coat." }
+fn child_hint(child: Child) -> Text {
+  require child < max_children
+
+  "Hint: take back {family.name(child)}'s last coat."
+}
 
 pub fn App.open_rules(edit self) { @is_showing_rules = true }
 
@@ -198,6 +211,7 @@ pub fn App.close_rules(edit self) { @is_showing_rules = false }
 
 // The first puzzle follows the last.
 pub fn App.change_puzzle(edit self, offset: Int) {
+  require offset == 1 or offset == -1
   claim @puzzle_index == (old @puzzle_index + offset).floor_mod(puzzles.all.size)
   claim @round.direction == old @round.direction
 
@@ -211,6 +225,7 @@ pub fn App.turn_around(edit self) {
 }
 
 fn App.go_to(edit self, puzzle_index: Size, direction: Direction) {
+  require puzzle_index < puzzles.all.size
   claim @puzzle_index == puzzle_index and @round.direction == direction
 
   @set_aside[(@puzzle_index, @round.direction)] = @round

@@ -9,9 +9,13 @@ pub type Coat = Int where 1 <= it <= 9
 // A place in the family, counted from 0 for the eldest.
 pub type Child = Size
 
+// Each coat hangs below a smaller one and there are nine sizes, so nine children are enough.
+pub const max_children = 9
+
 // There's a row for each child who has any coats, with the eldest's first.
 pub type Closet { pub readonly rows: List<List<Coat>> = [] }
   claim is_tidy(@rows)
+  claim @rows.size <= max_children
 
 // Returns the closet that results from handing out these coats in order.
 pub fn Closet.of(coats: [Coat]) -> Closet {
@@ -38,6 +42,7 @@ pub fn Closet.hand_down(edit self, coat: Coat) -> Child {
 
   spec before = @rows
   proof handing_down_keeps_tidy(before, coat)
+  proof the_family_is_large_enough(handed_down(before, coat))
   proof handing_down_is_undone(before, coat)
   prove every size: Coat {
     stock(handed_down(before, coat), size) == stock(before, size) + Int(size == coat)
@@ -89,6 +94,7 @@ pub fn Closet.take_back(edit self, child: Child) -> Coat {
 
   spec before = @rows
   proof taking_back_keeps_tidy(before, child)
+  proof the_family_is_large_enough(taken_back(before, child))
   proof taking_back_is_undone(before, child)
   spec earlier = taken_back(before, child)
   spec coat = returned_coat(before, child)

@@ -36,7 +36,7 @@ table outline(look: Look, coat: Coat) -> List<Text> {
 const ink: Color = :numbered(16)
 
 // `x` and `y` are the coat's top left corner.
-pub fn draw_coat(edit frame: Frame, x: Int, y: Int, coat: Coat, look: Look) {
+pub fn draw_coat(edit frame: Frame, x: Size, y: Size, coat: Coat, look: Look) {
   for line, text in outline(look, coat) {
     frame.put(x, y + line, text, Style { color: cloth(coat) })
   }
@@ -44,13 +44,15 @@ pub fn draw_coat(edit frame: Frame, x: Int, y: Int, coat: Coat, look: Look) {
   frame.put(x + look.middle, y, "{coat}", Style { color: ink, background: cloth(coat) })
 }
 
-pub fn draw_card(edit frame: Frame, x: Int, y: Int, coat: Coat) {
+pub fn draw_card(edit frame: Frame, x: Size, y: Size, coat: Coat) {
+  require max(x, y) < Size.largest()
+
   for line, text in ["╭───╮", "│   │", "╰───╯"] { frame.put(x, y + line, text, Style {}) }
   draw_coat(edit frame, x + 1, y + 1, coat, :tag)
 }
 
 // Marks the place on the table of a card that isn't there.
-pub fn draw_card_space(edit frame: Frame, x: Int, y: Int) {
+pub fn draw_card_space(edit frame: Frame, x: Size, y: Size) {
   for line, text in ["╭╌╌╌╮", "╎   ╎", "╰╌╌╌╯"] {
     frame.put(x, y + line, text, Style { dim: true })
   }

@@ -1,6 +1,6 @@
 // Replays one step slowly, so that the player can follow each coat from row to row. The round has
 // already changed by then, so a flight can be dropped at any time.
-import ./closet { Child, Closet, Coat }
+import ./closet { Child, Closet, Coat, each_elder_exchanges_a_coat }
 import ./family
 
 pub const ticks_per_leg = 8
@@ -10,6 +10,9 @@ pub data Stop { coat: Coat, column: Size }
 
 pub type Way = down | up
 
+// Where on the table the coat's card lies.
+pub type CardPlace = Int where 0 <= it <= Size.max_items()
+
 // Going up is going down played in reverse, so both are described by the closets before and after
 // the coat was handed down.
 pub type Flight {
@@ -17,15 +20,17 @@ pub type Flight {
   pub readonly later: Closet,
   // One for each child that the step reaches, with the eldest's first.
   pub readonly stops: List<Stop>,
-  // Where on the table the coat's card lies.
-  pub readonly card_place: Int,
+  pub readonly card_place: CardPlace,
   way: Way,
-  ticks: Int = 0,
+  ticks: Size = 0,
 }
+  claim 1 <= @stops.size <= min(@later.rows.size, @earlier.rows.size + 1)
+  claim every child, stop in @stops { stop.column < @later.rows[child].size }
 
-pub fn Flight.new(take earlier: Closet, coat: Coat, card_place: Int, way: Way) -> Flight {
+pub fn Flight.new(take earlier: Closet, coat: Coat, card_place: CardPlace, way: Way) -> Flight {
   var later = copy earlier
   last_child = later.hand_down(coat)
+  proof each_elder_exchanges_a_coat(earlier.rows, coat)
   stops = List.filled_by(last_child + 1, child => {
     row = later.rows[child]
     column = if child == last_child {
@@ -40,7 +45,11 @@ pub fn Flight.new(take earlier: Closet, coat: Coat, card_place: Int, way: Way) -
   Flight { earlier, later, stops, card_place, way }
 }
 
-pub fn Flight.advance(edit self) { @ticks += 1 }
+pub fn Flight.advance(edit self) {
+  require not @has_landed()
+
+  @ticks += 1
+}
 
 pub fn Flight.has_landed(self) -> Bool { @ticks >= @stops.size * ticks_per_leg }
 
@@ -55,6 +64,8 @@ pub fn Flight.position(self) -> (Child, Int) {
 
 // The coats that aren't in the air.
 pub fn Flight.hanging(self) -> List<List<Coat>> {
+  require not @has_landed()
+
   (child, _) = @position()
   @later.rows[..child] + @earlier.rows[child..]
 }

@@ -1,6 +1,6 @@
 // Draws the doorframe, the children's rails and the framed picture, side by side.
 import extra/tui { Frame, Style }
-import ./closet { Child, Closet, Coat }
+import ./closet { Child, Closet, Coat, max_children }
 import ./coat_art { Look, draw_coat }
 import ./family
 
@@ -18,8 +18,10 @@ const picture_width = 23
 const wood = Style { color: :numbered(137) }
 const pencil = Style { dim: true, italic: true }
 
+pub type RowHeight = Int where 1 <= it <= height
+
 // How much room each child and each coat gets.
-pub data Layout { children: Size, row_height: Int, look: Look }
+pub data Layout { children: Size, row_height: RowHeight, look: Look } where children <= max_children
 
 pub fn Layout.fitting(closet: Closet) -> Layout {
   children = max(closet.rows.size, family.usual_size)

@@ -1,6 +1,8 @@
 // hand-me-down
 //
 // Runs the game on the terminal until the player quits.
+must only panic explicitly
+
 import cli
 import io
 import screen_io { ScreenIo }

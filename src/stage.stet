@@ -67,6 +67,8 @@ table progress_badge(solved_forward: Bool, solved_backward: Bool) -> Str {
 }
 
 fn draw_hallway(edit frame: Frame, round: Round, flight: Flight?) {
+  require if flight is some(current) { not current.has_landed() }
+
   layout = Layout.fitting(flight?.later else round.closet)
   hanging = flight?.hanging() else round.closet.rows
   title = if round.direction == :forward { "The picture" } else { "How it began" }
@@ -77,6 +79,8 @@ fn draw_hallway(edit frame: Frame, round: Round, flight: Flight?) {
 }
 
 fn draw_coat_in_the_air(edit frame: Frame, layout: Layout, flight: Flight) {
+  require not flight.has_landed()
+
   card_x = cards_x + flight.card_place * card_pitch
   draw_card_space(edit frame, card_x, cards_y)
 
@@ -89,12 +93,20 @@ fn draw_coat_in_the_air(edit frame: Frame, layout: Layout, flight: Flight) {
   }
 
   (to_x, to_y) = layout.hook(child, stop.column)
-  x = from_x + (to_x - from_x) * ticks / (ticks_per_leg - 1)
-  y = from_y + (to_y - from_y) * ticks / (ticks_per_leg - 1)
+  x = between(from_x, to_x, ticks)
+  y = between(from_y, to_y, ticks)
   draw_coat(edit frame, x, y, stop.coat, layout.look)
 }
 
+fn between(from: Size, to: Size, ticks: Int) -> Size {
+  require 0 <= ticks < ticks_per_leg
+
+  from + (to - from) * ticks / (ticks_per_leg - 1)
+}
+
 fn draw_spread(edit frame: Frame, round: Round) {
+  require round.direction == :forward
+
   frame.put(1, cards_y, "Cards to hand out", bold)
   if not round.steps.is_empty() {
     frame.put(1, cards_y + 1, "So far {round.steps.map(step => "{step.coat}").join(" ")}", dim)
@@ -104,6 +116,8 @@ fn draw_spread(edit frame: Frame, round: Round) {
 }
 
 fn draw_returned_cards(edit frame: Frame, round: Round) {
+  require round.direction == :backward
+
   frame.put(1, cards_y, "Cards taken back", bold)
   frame.put(1, cards_y + 1, "Last one first", dim)
   draw_table(edit frame, round.cards_taken_back())

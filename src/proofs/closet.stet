@@ -23,6 +23,14 @@ pub proof fn handing_down_keeps_tidy(rows: [[Coat]], coat: Coat) {
   }
 }
 
+proof fn the_family_is_large_enough(rows: [[Coat]]) {
+  require is_tidy(rows)
+  claim rows.size <= max_children
+  claim if rows.size > 0 { rows[rows.size - 1][0] >= rows.size }
+
+  if rows.size > 0 { the_family_is_large_enough(rows[..rows.size - 1]) }
+}
+
 // The hook in the eldest's row that a backward step takes a coat from.
 spec fn returned_hook(rows: [[Coat]], child: Int) -> Int {
   if rows.size == 0 { return -1 }
@@ -72,6 +80,18 @@ pub proof fn handing_down_is_undone(rows: [[Coat]], coat: Coat) {
 
     // The coat that displaced it is the last smaller one, so it goes back to its own hook.
     prove hook_for_return(rows[0].with_item_at(hook, coat), rows[0][hook]) == hook
+  }
+}
+
+pub proof fn each_elder_exchanges_a_coat(rows: [[Coat]], coat: Coat) {
+  spec later = handed_down(rows, coat)
+  claim later.size >= rows.size
+  claim every elder in 0..grown_row(rows, coat) {
+    later[elder].size == rows[elder].size and later[elder] != rows[elder]
+  }
+
+  if rows.size > 0 and hook_for(rows[0], coat) < rows[0].size {
+    each_elder_exchanges_a_coat(rows[1..], rows[0][hook_for(rows[0], coat)])
   }
 }
 

@@ -60,6 +60,17 @@ pub fn read_cards_played(frame: Frame) -> List<Coat> {
   coats_in(if frame.text().contains("Cards taken back") { line[23..] } else { line[..23] })
 }
 
+// Returns the lines on which this coat shows, on the table, on a rail or anywhere between them.
+pub fn read_lines_with_coat(frame: Frame, coat: Coat) -> List<Int> {
+  lines = cells_of(frame)
+  var found = List<Int>()
+  for y in 3..20 {
+    if coats_in(lines[y][22..if y < 7 { 80 } else { 56 }]).has(coat) { found.push(y) }
+  }
+
+  found
+}
+
 fn cells_of(frame: Frame) -> List<List<Char>> {
   frame.text().lines().map(line => line.pad_end(80).char_list())
 }

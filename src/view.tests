@@ -4,7 +4,8 @@ import ./model { Key, Model }
 import ./orders { every_order }
 import ./puzzles
 import ./screens {
-  Seen, SeenRow, read_cards_played, read_message, read_numbers_on_table, read_rows, read_screen,
+  Seen, SeenRow, read_cards_played, read_lines_with_coat, read_message, read_numbers_on_table,
+  read_rows, read_screen,
 }
 
 const left = "\x1b[D"
@@ -163,6 +164,27 @@ test "a displaced coat is seen on its way to the next child" {
   }
 
   expect lines_with_the_six == [8, 9, 10, 11] and game.app.flight is none
+}
+
+test "the moving coat is in every frame of a flight, and never turns back" {
+  // These cards all differ, and the orders make families of four, five and seven.
+  var game = Game {}
+  _ = game.press(right.repeat(3))
+  keys = each("8593614", "9865134", "9865431") + "uuuuuuu"
+  for key in keys.chars {
+    game.session.send_keys("{key}")
+    var frame = game.frame(), path = List<Int>()
+    while game.app.flight is some(flight) {
+      lines = read_lines_with_coat(frame, flight.stops[flight.position().0].coat)
+      expect lines.size == 1
+      path += lines
+      game.session.advance(flight_tick)
+      frame = game.frame()
+    }
+
+    if key == 'u' { path.reverse() }
+    expect path.is_sorted() and path.first() != path.last()
+  }
 }
 
 // A panic in the view fails this too, since a Session doesn't catch it.

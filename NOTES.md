@@ -8,6 +8,13 @@
   picture, and get back to the closet that the puzzle starts with.
 - **What are the pencil marks?** Here they record which child's row grew on each turn. They're never
   part of the target, since any order that reaches the picture has to be accepted.
+- **Should badges and rounds outlast a quit?** Here nothing is saved, and q quits without asking.
+  The alternative is a file in the player's home, which the game has no access to now.
+- **Should a backward round refuse a coat that isn't in the spread?** Here it comes back, and the
+  round can't be won without an undo. Refusing it would give away part of the answer. The first four
+  puzzles start empty, so any backward steps win them.
+- **Should capital letters work?** Here they don't, so with Caps Lock on no letter does anything,
+  not even q. The alternative is to take either case.
 
 ## Rules that must always hold
 1. A coat that arrives displaces exactly the smallest larger coat in that row, or joins the end if

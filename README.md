@@ -64,20 +64,22 @@ These hold for the game with its twelve puzzles, whatever the player has done.
 - A round that's left comes back as it stood, under its own puzzle and direction. Only a step, an
   undo or a restart changes a round, and then only the one that's being played.
 - A step that the rules allow is taken, and any other leaves the round as it was.
+- The game's own code, drawing included, never panics on an index, a sum or a contract.
 
-The proofs stop at the game's state, so they don't say which key does what, or how anything is
-drawn. They cover the choice of hint, but not the wording that names its card or child. Apart from a
-backward step in a closet, they don't rule out a panic.
-
-## What's checked at run time
-- Indexes and arithmetic, and that a step is only asked of a round that's going that way.
+The proofs stop at the game's state. No key can lose a badge, but they don't say which key does
+what, so they'd allow one that restarted a round by mistake. Nor do they say what's drawn. They
+cover the choice of hint, but not the wording that names its card or child, or how long it stays up.
+They don't rule out a panic inside a library, or that the hint's search runs out of stack, though it
+goes only one call deeper for each card.
 
 ## What's only tested
 - The keys and the screen. After each key, the tests read back the coats, picture, cards, pencil
-  marks, ticks, badges and status line, and compare them with a plain model of the game. They do so
-  in generated play, and for every closet that each puzzle can reach in either direction.
+  marks, ticks, badges, message and status line, and compare them with a plain model of the game.
+  They do so in generated play, and for every closet that each puzzle can reach in either direction.
 - That a moving coat begins and ends at the right card and hook, in those same games. Its path in
-  between, the messages and the rules page are tested by examples. Colors aren't tested.
-- That a hint on the screen names the right key, and that the twelve puzzles fit the screen and need
-  no keys beyond d.
-- That the terminal is put back after a quit or a signal.
+  between and the rules page are tested by examples.
+- That each size of coat has its own color, and a number that stands out from it, on a terminal with
+  256 colors. The other colors aren't tested.
+- That a hint on the screen names the right key and goes when the position changes, and that the
+  twelve puzzles fit the screen and need no keys beyond d.
+- That the terminal is put back after a quit or SIGTERM.

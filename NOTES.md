@@ -1,20 +1,7 @@
 # Notes
 
 ## Open questions
-- **What makes a spread "limited"?** Here it's a fixed handful of cards, each handed out once, in any
-  order. An empty closet can always be filled by reading the picture from the youngest child up, so
-  later puzzles begin with some coats already hung.
-- **What is the aim of backward mode?** Here it's the same puzzle from its other end: begin at the
-  picture, and get back to the closet that the puzzle starts with.
-- **What are the pencil marks?** Here they record which child's row grew on each turn. They're never
-  part of the target, since any order that reaches the picture has to be accepted.
-- **Should badges and rounds outlast a quit?** Here nothing is saved, and q quits without asking.
-  The alternative is a file in the player's home, which the game has no access to now.
-- **Should a backward round refuse a coat that isn't in the spread?** Here it comes back, and the
-  round can't be won without an undo. Refusing it would give away part of the answer. The first four
-  puzzles start empty, so any backward steps win them.
-- **Should capital letters work?** Here they don't, so with Caps Lock on no letter does anything,
-  not even q. The alternative is to take either case.
+None.
 
 ## Rules that must always hold
 1. A coat that arrives displaces exactly the smallest larger coat in that row, or joins the end if
@@ -24,8 +11,15 @@
 4. A backward step restores the earlier closet exactly, and so does undo.
 5. Any order that reaches the picture wins, and nothing else does.
 6. Every puzzle can be solved in both directions, and a hint never misleads me.
+7. A badge that was saved is never lost, however the game ends and however many are open.
+8. The game never gives me a badge that I didn't win, for that puzzle and that direction.
+9. Trouble with saving never stops me from playing.
 
 ## Other rules
+- A spread is a fixed handful of cards, each handed out once, in any order.
+- Backward mode aims at the closet that the puzzle starts with. The first four puzzles start empty,
+  so they can't be lost backward.
+- The pencil marks record whose row grew on each turn, and are never part of the target.
 - A coat of the same size isn't larger, so it stays where it is.
 - The family never runs out: a coat that the youngest passes down starts a row for another child.
 - Going backward, a child can give a coat back only while they have more than the next child, and
@@ -33,6 +27,13 @@
   too, and then the round can't be won without an undo.
 - Leaving a puzzle or changing direction keeps the round as it stood.
 - Only a win earns a badge, and undoing or restarting keeps it.
+- A badge is saved when it's won, in the game's own folder for state. The game writes nowhere else.
+- Rounds aren't saved, and q quits without asking. The game opens going forward, at the first puzzle
+  with no forward badge, or at puzzle 1 if they all have one.
+- Games that are open at once don't show each other's badges until the next start.
+- With nothing saved, the game starts with no message. If what's saved can't be read or understood,
+  it starts with no badges, says so on the message line, and leaves it untouched, even after a win.
+- A badge that can't be saved shows until I quit, and the message line says so at that win.
 - A card keeps its place on the table, and of two of one size, the left one goes first. Cards that
   are taken back fill the table from the right.
 - A row of the picture is ticked while that child's coats match it exactly.

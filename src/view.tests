@@ -83,6 +83,11 @@ test "looking at another puzzle loses nothing" {
   expect screen_after("63r").contains("◐○○○○○○○○○○○")
 }
 
+test "puzzle 6's story leaves out Dev, who has no coats in its picture" {
+  expect screen_after(right.repeat(5)).lines()[1].trim()
+    == "Ben and Cleo each want a pair, and Ada wants one more than that."
+}
+
 test "a small window asks for more room, and takes no moves until it has it" {
   var game = Game {}
   game.session.resize(each((79, 24), (80, 23)))

@@ -71,7 +71,7 @@ pub const all: List<Puzzle> = [
   ),
   Puzzle(
     "Back to school",
-    "Everyone wants a pair, and Ada wants one more than that.",
+    "Ben and Cleo each want a pair, and Ada wants one more than that.",
     hung: [8, 3, 6],
     answer: [9, 2, 7, 4],
   ),

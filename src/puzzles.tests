@@ -39,7 +39,7 @@ fn is_story_true(puzzle: Puzzle) -> Bool {
       picture.size == 4 and start.is_empty()
     "Some coats are hanging up already, and they get bumped too." =>
       start[0].any(coat => not picture[0].has(coat))
-    "Everyone wants a pair, and Ada wants one more than that." => sizes == [3, 2, 2, 2]
+    "Ben and Cleo each want a pair, and Ada wants one more than that." => sizes[..3] == [3, 2, 2]
     "Ada has grown out of everything she owns." => start[0].all(coat => not picture[0].has(coat))
     "A coat of the same size isn't larger, so the two hang side by side." =>
       picture.any(row => row.any(coat => row.count(other => other == coat) == 2))

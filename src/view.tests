@@ -72,6 +72,13 @@ test "a key does the same, however the terminal sends it" {
   expect screen_after(win + other) == screen_after(win + usual)
 }
 
+test "with Caps Lock on, the letters undo, hint, restart and unpick" {
+  expect seen_after("6U") == seen_after("")
+  expect screen_after("6UH").contains("Hint: hand out the 6 next.")
+  expect screen_after("6UH3R") == screen_after("")
+  expect screen_after("6UH3R\tBA").contains("Just as it began!")
+}
+
 test "Enter goes on only once the puzzle is solved" {
   expect screen_after("6\r").contains("1. First frost")
   expect screen_after("63\r").contains("2. Room on the rail")
@@ -224,8 +231,8 @@ test "reading the rules changes nothing, whichever key is pressed meanwhile" {
 
 test "q quits from the game, the rules and a small window" {
   var game = Game {}
-  game.session.resize(each((80, 24), (10, 2), (0, 0)))
-  _ = game.press(each("q", "?q"))
+  game.session.resize(each((80, 24), (60, 20), (10, 2), (0, 0)))
+  _ = game.press(each("q", "?q", "Q", "?Q"))
   expect game.session.has_quit()
 }
 

@@ -79,6 +79,22 @@ test "with Caps Lock on, the letters undo, hint, restart and unpick" {
   expect screen_after("6UH3R\tBA").contains("Just as it began!")
 }
 
+test "every letter does the same in either case, wherever it's pressed" {
+  var small = Game {}, capital = Game {}
+  (size, before) = each(
+    ((80, 24), "6"),
+    ((80, 24), "63"),
+    ((80, 24), left + "\td"),
+    ((80, 24), "6?"),
+    ((60, 20), ""),
+  )
+  letter = "{Char(u8('a' + each(0..26)))}"
+  small.session.resize(size)
+  capital.session.resize(size)
+  expect capital.press(before + letter.upper_ascii()) == small.press(before + letter)
+  expect capital.app == small.app and capital.session.has_quit() == small.session.has_quit()
+}
+
 test "Enter goes on only once the puzzle is solved" {
   expect screen_after("6\r").contains("1. First frost")
   expect screen_after("63\r").contains("2. Room on the rail")

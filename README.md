@@ -38,6 +38,8 @@ Press 6 and then 3 to win the first puzzle. To win it backward, press Tab, b and
 | ? | Shows the rules |
 | q | Quits |
 
+Capital letters do the same as small ones.
+
 The badges at the top right show which puzzles you've solved: ◐ forward, ◑ backward and ● both.
 
 ## What's proved

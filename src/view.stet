@@ -36,7 +36,7 @@ pub fn show(edit app: App) {
     }
   })
 
-  if ui.is_pressed(:char('q')) { ui.quit() }
+  if is_letter_pressed('q') { ui.quit() }
 }
 
 fn handle_keys(edit app: App) {
@@ -45,17 +45,22 @@ fn handle_keys(edit app: App) {
   }
 
   for child in 0..family.usual_size {
-    if ui.is_pressed(:char(family.initial(child))) { app.unpick(child) }
+    if is_letter_pressed(family.initial(child)) { app.unpick(child) }
   }
 
   if ui.is_pressed(:tab) { app.turn_around() }
-  if ui.is_pressed(:char('u')) or is_backspace_pressed() { app.undo() }
-  if ui.is_pressed(:char('r')) { app.restart() }
-  if ui.is_pressed(:char('h')) { app.ask_for_hint() }
+  if is_letter_pressed('u') or is_backspace_pressed() { app.undo() }
+  if is_letter_pressed('r') { app.restart() }
+  if is_letter_pressed('h') { app.ask_for_hint() }
   if ui.is_pressed(:char('?')) { app.open_rules() }
   if ui.is_pressed(:right) { app.change_puzzle(1) }
   if ui.is_pressed(:left) { app.change_puzzle(-1) }
   if app.round.is_solved() and ui.is_pressed(:enter) { app.change_puzzle(1) }
+}
+
+// Either case will do, since Caps Lock may be on.
+fn is_letter_pressed(letter: Char, help: Str = "") -> Bool {
+  ui.is_pressed(:char(letter), help: help) or ui.is_pressed(:char(letter.upper_ascii()))
 }
 
 // Some terminals send Backspace as Ctrl-H.
@@ -74,7 +79,7 @@ fn rules_dialog(edit app: App) {
       app.close_rules()
     }
 
-    if ui.is_pressed(:char('q'), help: "quit") { ui.quit() }
+    if is_letter_pressed('q', help: "quit") { ui.quit() }
   })
 }
 

@@ -7,13 +7,16 @@ import ./hints
 import ./puzzles
 import ./round { Direction, Round, Step, coats_of }
 
+// The index of a puzzle, and the direction in which it was won.
+pub type Badge = (Size, Direction)
+
 pub type App {
   pub readonly puzzle_index: Size = 0,
   pub readonly round: Round,
   // The rounds that the player has left, so that looking at another loses nothing.
   set_aside: Map<(Size, Direction), Round> = Map(),
   // The rounds that have been solved, even if they've been restarted since.
-  solved: Set<(Size, Direction)> = Set(),
+  solved: Set<Badge>,
   // What came of the last key.
   pub readonly message: Text = "",
   // The last step, until it has been shown.
@@ -39,18 +42,31 @@ pub type App {
   claim if @round.is_solved() { @solved.has((@puzzle_index, @round.direction)) }
   claim every key, round in @set_aside { not round.is_solved() or @solved.has(key) }
   claim every method {
-    every key: (Size, Direction) {
+    every key: Badge {
       @has_solved(key.0, key.1)
         == ((old self).has_solved(key.0, key.1)
           or (key == (@puzzle_index, @round.direction) and @round.is_solved()))
     }
   }
 
-pub fn App.new() -> App {
-  claim every key: (Size, Direction) { not result.has_solved(key.0, key.1) }
+// Begins with the badges of earlier games, going forward at the first puzzle that has yet to be won
+// that way, or else at the first of all.
+pub fn App.new(take solved: Set<Badge> = Set()) -> App {
+  claim every key: Badge { result.has_solved(key.0, key.1) == (old solved).has(key) }
   claim result.round.steps.is_empty() and result.set_aside.is_empty()
+  claim result.round.direction == :forward
+  claim every index in 0..result.puzzle_index { result.has_solved(index, :forward) }
+  claim if result.has_solved(result.puzzle_index, :forward) {
+    result.puzzle_index == 0 and result.has_solved_all(:forward)
+  }
 
-  App { round: new_round(0, :forward) }
+  for puzzle_index in 0..puzzles.all.size {
+    if not solved.has((puzzle_index, :forward)) {
+      return App { puzzle_index, round: new_round(puzzle_index, :forward), solved }
+    }
+  }
+
+  App { round: new_round(0, :forward), solved }
 }
 
 fn new_round(puzzle_index: Size, direction: Direction) -> Round {
@@ -123,7 +139,7 @@ pub fn App.unpick(edit self, child: Child) {
 }
 
 // This can't be a method, since an App with a won round and no badge would break its claim.
-fn award_badge(edit solved: Set<(Size, Direction)>, puzzle_index: Size, round: Round) {
+fn award_badge(edit solved: Set<Badge>, puzzle_index: Size, round: Round) {
   if round.is_solved() { solved.add((puzzle_index, round.direction)) }
 }
 

@@ -1,0 +1,55 @@
+import system { FakeDisk, FakeEnv, FakeLog }
+
+const file = "/home/pat/.local/state/hand-me-down/badges.json"
+
+with Env = FakeEnv { vars: Map.of_pairs([("HOME", "/home/pat")]), arguments: [] },
+  Fs, Disk, FileInfo, FileControl = FakeDisk.new(),
+  Log = FakeLog.new()
+
+test "badges are kept in one file, by the numbers on the screen" {
+  expect load().is_empty() and Fs.files.is_empty()
+  add((0, :forward))
+  add((11, :backward))
+  add((0, :forward))
+  expect Fs.files.keys() == [file]
+  expect Fs.files[file]
+    == `{"wins":[{"puzzle":1,"direction":"forward"},{"puzzle":12,"direction":"backward"}]}`
+  expect load().keys() == [(0, :forward), (11, :backward)]
+}
+
+test "XDG_STATE_HOME chooses the folder, unless it's empty" {
+  (state_home, path) = each(("/state", "/state/hand-me-down/badges.json"), ("", file))
+  Env.vars["XDG_STATE_HOME"] = state_home
+  add((2, :backward))
+  expect Fs.files.keys() == [path] and load().keys() == [(2, :backward)]
+}
+
+test "what can't be understood is refused, and left as it is" {
+  text = each(
+    "moths",
+    "",
+    "\{}",
+    `{"wins":[{"puzzle":1,"direction":"forward"}`,
+    `{"wins":[{"puzzle":0,"direction":"forward"}]}`,
+    `{"wins":[{"puzzle":13,"direction":"forward"}]}`,
+    `{"wins":[{"puzzle":1,"direction":"sideways"}]}`,
+    `{"wins":[{"puzzle":1}]}`,
+    `{"wins":[],"stars":3}`,
+  )
+  Fs.files[file] = copy text.bytes
+  expect load() fails json.Error { .. }
+  expect add((0, :forward)) fails json.Error { .. }
+  expect Fs.files.keys() == [file] and Fs.files[file] == text
+}
+
+test "a file in place of the game's folder isn't taken for an empty one" {
+  Fs.files["/home/pat/.local/state/hand-me-down"] = copy "moths".bytes
+  expect load() fails io.Error { reason: :not_folder, .. }
+  expect add((0, :forward)) fails io.Error { .. }
+}
+
+test "with no home, or a plain file for one, nothing is saved" {
+  if each(false, true) { Env.vars.clear() } else { Fs.files["/home/pat"] = [] }
+  expect load().is_empty()
+  expect add((0, :forward)) fails _
+}

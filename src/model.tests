@@ -28,7 +28,7 @@ fn Turn.account(self, is_down: Bool) -> Text {
   parts.join(", ") + "."
 }
 
-data Place { puzzle: Int = 0, is_forward: Bool = true }
+pub data Place { puzzle: Int = 0, is_forward: Bool = true }
 
 pub data Model {
   place: Place = Place {},
@@ -36,6 +36,12 @@ pub data Model {
   won: Set<Place> = Set(),
   // What came of the last key.
   message: Text = "",
+}
+
+// A game that starts after these were won.
+pub fn Model.after(won: Set<Place>) -> Model {
+  unwon = List.filled_by(puzzle_count, puzzle => Place { puzzle }).filter(place => not won.has(place))
+  Model { place: unwon.first() else Place {}, won }
 }
 
 pub fn Model.press(edit self, key: Key) {

@@ -2,6 +2,7 @@
 import extra/tui { Frame }
 import server/scenarios { HostProcess, start_command, wait }
 import ./main
+import ./model { Key, Model, Place }
 import ./screens { read_message, read_screen }
 
 fn at_home(scene: fn()) {
@@ -52,5 +53,70 @@ test "a badge outlasts a quit, and its round doesn't" with scenarios {
     expect heading(play("")) == ("2. Room on the rail", "◐○○○○○○○○○○○")
     expect play("\x1b[D").text() == fresh.text().replace("○".repeat(12), "◐○○○○○○○○○○○")
     expect read_message(fresh) == ""
+  })
+}
+
+type Ending = quit | ctrl_c | closed_terminal | terminated | killed
+
+fn Window.end(self, ending: Ending) {
+  match ending {
+    :quit => @quit()
+    :ctrl_c => @process.type_text("\x03")
+    :closed_terminal => @process.signal(:hup)
+    :terminated => @process.signal(:term)
+    :killed => @process.signal(:kill)
+  }
+
+  expect @process.wait_for_exit(1s) is not none
+}
+
+// A player makes some moves in one of two windows, and may then end that game and start another.
+data Visit { is_second: Bool, moves: Moves, ending: Ending? }
+type Move = press(Key) | turn_around | play_out(u8)
+type Moves = List<Move> where it.size <= 4
+type Visits = List<Visit> where it.size <= 4
+
+// Makes the moves on the model, and returns their keys.
+fn keys_for(moves: [Move], edit model: Model) -> Text {
+  var keys = ""
+  for move in moves {
+    loop {
+      legal = model.legal_keys()
+      key: Key = match move {
+        :press(key) => key
+        :turn_around => :tab
+        :play_out(_) if legal.is_empty() => :enter
+        :play_out(choice) => legal[choice % legal.size]
+      }
+
+      model.press(key)
+      keys.add(key.typed())
+      if key == :enter or move is not :play_out(_) { break }
+    }
+  }
+
+  keys
+}
+
+test "each game begins with just the badges won before it" (visits: Visits) with scenarios {
+  at_home(() => {
+    var windows = [Window.open(), Window.open()], models = [Model {}, Model {}], won = Set<Place>()
+    wait(1s)
+    for visit in visits {
+      edit window = windows[Int(visit.is_second)]
+      edit model = models[Int(visit.is_second)]
+      frame = window.press(keys_for(visit.moves, edit model))
+      expect read_screen(frame) == model.seen() and read_message(frame) == model.message
+      won.add_all(model.won)
+      if visit.ending is some(ending) {
+        window.end(ending)
+        window = Window.open()
+        model = Model.after(won)
+        expect read_screen(window.press("")) == model.seen()
+      }
+    }
+
+    for window in windows { window.quit() }
+    expect read_screen(play("")) == Model.after(won).seen()
   })
 }

@@ -17,6 +17,8 @@ pub type App {
   set_aside: Map<(Size, Direction), Round> = Map(),
   // The rounds that have been solved, even if they've been restarted since.
   solved: Set<Badge>,
+  // The badge of a round that has just been won, until it's taken to be saved.
+  badge_to_save: Badge? = none,
   // What came of the last key.
   pub readonly message: Text = "",
   // The last step, until it has been shown.
@@ -104,7 +106,7 @@ pub fn App.hand_out(edit self, coat: Coat) {
   if @round.direction == :backward {
     @message = "Going backward, you choose a child. Press Tab to hand out cards."
   } else if @round.hand_out(coat) {
-    award_badge(edit @solved, @puzzle_index, @round)
+    @badge_to_save = award_badge(edit @solved, @puzzle_index, @round)
     @show(flight_of_last_step(@round, :down))
   } else {
     @message = "There's no {coat} on the table."
@@ -127,7 +129,7 @@ pub fn App.unpick(edit self, child: Child) {
   if @round.direction == :forward {
     @message = "New coats always go to Ada. Press Tab to unpick the picture."
   } else if @round.unpick(child) {
-    award_badge(edit @solved, @puzzle_index, @round)
+    @badge_to_save = award_badge(edit @solved, @puzzle_index, @round)
     @show(flight_of_last_step(@round, :up))
   } else if @round.turns_left() == 0 {
     @message = "There's no room on the table for another card."
@@ -139,9 +141,18 @@ pub fn App.unpick(edit self, child: Child) {
 }
 
 // This can't be a method, since an App with a won round and no badge would break its claim.
-fn award_badge(edit solved: Set<Badge>, puzzle_index: Size, round: Round) {
-  if round.is_solved() { solved.add((puzzle_index, round.direction)) }
+fn award_badge(edit solved: Set<Badge>, puzzle_index: Size, round: Round) -> Badge? {
+  if not round.is_solved() { return none }
+  solved.add((puzzle_index, round.direction))
+  (puzzle_index, round.direction)
 }
+
+pub fn App.take_badge_to_save(edit self) -> Badge? { @badge_to_save.take() }
+
+// This follows the account of the winning step.
+pub fn App.report_unsaved_badge(edit self) { @message.add(" This badge wasn't saved.") }
+
+pub fn App.report_unreadable_badges(edit self) { @message = "The saved badges couldn't be read." }
 
 pub fn App.undo(edit self) {
   claim @round.steps == (old @round.steps)[..max((old @round.steps).size - 1, 0)]

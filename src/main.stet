@@ -9,6 +9,7 @@ import screen_io { ScreenIo }
 import terminal
 import extra/term_ui as ui
 import ./app { App }
+import ./saved_badges
 import ./view
 
 // A number card puzzle, in which each new coat bumps an old one down the family.
@@ -17,6 +18,23 @@ data Options is cli.Cli {}
 // How long the program has to finish after a signal such as SIGTERM.
 const time_to_stop = 5s
 
+fn open_game() -> App {
+  badges = saved_badges.load() catch _ {
+    var app = App.new()
+    app.report_unreadable_badges()
+    return app
+  }
+
+  App.new(badges)
+}
+
+// This runs before the win is drawn or another key is read, so a badge that shows without a warning
+// is already on the disk.
+fn save_any_win(edit app: App) {
+  badge = app.take_badge_to_save() else return
+  saved_badges.add(badge) catch _ { app.report_unsaved_badge() }
+}
+
 // Takes over the terminal, runs the view until it ends, and then puts the terminal back.
 fn run_on_screen(edit app: App) -> ui.Ending {
   (ending, received) = terminal.full_screen(time_to_stop, screen => with ScreenIo = screen.io() {
@@ -24,6 +42,7 @@ fn run_on_screen(edit app: App) -> ui.Ending {
     options = ui.Options { uses_mouse: false, uses_alt: false }
     ui.run(edit app, options, (edit draft, edit provider) => with ui.View = edit provider {
       view.show(edit draft)
+      save_any_win(edit draft)
     })
   })
 
@@ -34,7 +53,7 @@ fn run_on_screen(edit app: App) -> ui.Ending {
 
 fn main() -> u8 {
   _ = cli.read<Options>("hand-me-down") catch e { return cli.report(e) }
-  var app = App.new()
+  var app = open_game()
   ending = run_on_screen(edit app) catch e {
     return io.report(1, "hand-me-down: can't use the terminal: {e}")
   }

@@ -40,7 +40,8 @@ pub data Model {
 
 // A game that starts after these were won.
 pub fn Model.after(won: Set<Place>) -> Model {
-  unwon = List.filled_by(puzzle_count, puzzle => Place { puzzle }).filter(place => not won.has(place))
+  unwon =
+    List.filled_by(puzzle_count, puzzle => Place { puzzle }).filter(place => not won.has(place))
   Model { place: unwon.first() else Place {}, won }
 }
 

@@ -1,9 +1,12 @@
 // These tests start the real main many times on a simulated machine, whose games share a home.
 import extra/tui { Frame }
-import server/scenarios { HostProcess, start_command, wait }
+import server/scenarios { HostProcess, read_file, start_command, wait, write_file }
 import ./main
 import ./model { Key, Model, Place }
 import ./screens { read_message, read_screen }
+
+const file = "/home/pat/.local/state/hand-me-down/badges.json"
+const right = "\x1b[C"
 
 fn at_home(scene: fn()) {
   scenarios.run(main.main, autostart: false, settings: ["HOME=/home/pat"], scene)
@@ -53,6 +56,74 @@ test "a badge outlasts a quit, and its round doesn't" with scenarios {
     expect heading(play("")) == ("2. Room on the rail", "◐○○○○○○○○○○○")
     expect play("\x1b[D").text() == fresh.text().replace("○".repeat(12), "◐○○○○○○○○○○○")
     expect read_message(fresh) == ""
+  })
+}
+
+test "a badge outlasts a kill, and is joined by the one for the other direction" with scenarios {
+  at_home(() => {
+    var window = Window.open()
+    expect heading(window.press("\tba")).1 == "◑○○○○○○○○○○○"
+    window.end(:killed)
+    expect heading(play("")) == ("1. First frost", "◑○○○○○○○○○○○")
+    _ = play("63r")
+    expect heading(play("")) == ("2. Room on the rail", "●○○○○○○○○○○○")
+  })
+}
+
+test "a lost round leaves nothing behind" with scenarios {
+  at_home(() => {
+    fresh = play("")
+    _ = play("36")
+    expect play("").text() == fresh.text() and read_file(file) is none
+  })
+}
+
+test "two games that are open at once keep each other's badges" with scenarios {
+  at_home(() => {
+    var windows = [Window.open(), Window.open()]
+    _ = windows[0].press("63")
+    _ = windows[1].press(right + "582")
+    if each(false, true) { windows.reverse() }
+    for window in windows { window.quit() }
+    expect heading(play("")) == ("3. Cleo's turn", "◐◐○○○○○○○○○○")
+  })
+}
+
+test "wins that are typed in one burst with the q are all saved" with scenarios {
+  at_home(() => {
+    window = Window.open()
+    window.process.type_text("63\r582\tabaq")
+    expect window.process.wait_for_exit(1s) == 0
+    expect heading(play("")).1 == "◐●○○○○○○○○○○"
+  })
+}
+
+test "what can't be understood is reported, and left alone even after a win" with scenarios {
+  at_home(() => {
+    _ = play("63")
+    write_file(file, "moths")
+    var window = Window.open()
+    opened = window.press("")
+    expect heading(opened) == ("1. First frost", "○○○○○○○○○○○○")
+    expect read_message(opened) == "The saved badges couldn't be read."
+    won = window.press("63")
+    expect heading(won).1 == "◐○○○○○○○○○○○"
+    expect read_message(won) == "Ada gets 3, Ben 6. This badge wasn't saved."
+    window.quit()
+    expect read_file(file) == "moths"
+  })
+}
+
+test "play goes on when the home is a plain file" with scenarios {
+  at_home(() => {
+    write_file("/home/pat", "")
+    var window = Window.open()
+    expect read_message(window.press("")) == ""
+    won = window.press("63")
+    expect won.text().contains("Just like the picture!")
+    expect read_message(won) == "Ada gets 3, Ben 6. This badge wasn't saved."
+    expect heading(window.press("\r")) == ("2. Room on the rail", "◐○○○○○○○○○○○")
+    window.quit()
   })
 }
 

@@ -7,11 +7,12 @@ import ./puzzles
 import ./round { Direction }
 
 // Puzzles are numbered as on the screen.
-type PuzzleNumber = Int where 1 <= it <= puzzles.all.size
-data Win { puzzle: PuzzleNumber, direction: Direction }
+data Win { puzzle: Int, direction: Direction }
 data Contents { wins: List<Win> }
 
 Contents is Json { is_saved = true }
+
+pub data UnknownPuzzle {}
 
 // Fails if something is there that can't be read or understood.
 pub fn load() -> Set<Badge> {
@@ -39,21 +40,22 @@ fn state_folder() -> Path? {
   settings.path("XDG_STATE_HOME/hand-me-down") else settings.path("HOME/.local/state/hand-me-down")
 }
 
+fn parse(bytes: [u8]) -> Contents {
+  contents = json.decode_saved<Contents>(bytes)
+  if not contents.wins.all(win => 1 <= win.puzzle <= puzzles.all.size) { fail UnknownPuzzle {} }
+  contents
+}
+
 fn badges_in(bytes: [u8]) -> Set<Badge> {
   var badges = Set<Badge>()
-  for win in json.decode_saved<Contents>(bytes).wins { badges.add((win.puzzle - 1, win.direction)) }
+  for win in parse(bytes).wins { badges.add((win.puzzle - 1, win.direction)) }
   badges
 }
 
 fn with_badge(bytes: [u8]?, badge: Badge) -> List<u8> {
   require badge.0 < puzzles.all.size
 
-  var contents = if bytes is some(saved) {
-    json.decode_saved<Contents>(saved)
-  } else {
-    Contents { wins: [] }
-  }
-
+  var contents = if bytes is some(saved) { parse(saved) } else { Contents { wins: [] } }
   contents.wins.push_unique(Win { puzzle: badge.0 + 1, direction: badge.1 })
   json.encode(contents).into_bytes()
 }

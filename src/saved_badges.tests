@@ -37,8 +37,8 @@ test "what can't be understood is refused, and left as it is" {
     `{"wins":[],"stars":3}`,
   )
   Fs.files[file] = copy text.bytes
-  expect load() fails json.Error { .. }
-  expect add((0, :forward)) fails json.Error { .. }
+  expect load() fails json.Error { .. } | UnknownPuzzle {}
+  expect add((0, :forward)) fails json.Error { .. } | UnknownPuzzle {}
   expect Fs.files.keys() == [file] and Fs.files[file] == text
 }
 

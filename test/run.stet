@@ -1,5 +1,6 @@
 // Types into the built program, PROGRAM, on a terminal of its own, and checks what it draws.
 import exec
+import io
 import net
 import settings
 import tasks
@@ -13,7 +14,8 @@ fn wait_for(terminal: net.Conn, edit screen: tui.Pane, text: Str) {
   }
 }
 
-fn main() {
+// Starts a game with a home of its own, so that it can't reach a real player's badges.
+fn start(home: Path) -> exec.Child {
   program = settings.program("PROGRAM") else panic("PROGRAM isn't set")
   options = exec.Start {
     input: :terminal,
@@ -21,9 +23,17 @@ fn main() {
     rows: 24,
     columns: 80,
     input_permit: exec.any_input(),
+    settings: [exec.unset("XDG_STATE_HOME")],
+    env: [exec.Variable { name: "HOME", value: home.display() }],
+    overrides: exec.any_start(),
   }
 
   :started(child) = exec.start(program, options) else panic("it didn't start")
+  child
+}
+
+fn play_and_quit(home: Path) {
+  child = start(home)
   terminal = Exec.stream(child, :input) else panic("it has no terminal")
   var screen = tui.Pane.new(80, 24, 0)
   wait_for(terminal, edit screen, "First frost")
@@ -42,4 +52,29 @@ fn main() {
   // Read to the end, since it can't end while the terminal's buffer is full.
   while tasks.limit_waits(10s, () => terminal.next()) is not none {}
   if not exec.wait_for_end(child) is :exited(0) { panic("it didn't end cleanly") }
+}
+
+// Wins the second puzzle backward, and is killed as soon as the badge shows, since dropping a
+// child kills it.
+fn play_and_kill(home: Path) {
+  child = start(home)
+  terminal = Exec.stream(child, :input) else panic("it has no terminal")
+  var screen = tui.Pane.new(80, 24, 0)
+  wait_for(terminal, edit screen, "2. Room on the rail")
+  wait_for(terminal, edit screen, "◐○○○○○○○○○○●")
+  terminal.add("\tABA".bytes)
+  wait_for(terminal, edit screen, "◐◑○○○○○○○○○●")
+}
+
+fn main() {
+  io.with_temp_folder(home => {
+    play_and_quit(home)
+    play_and_kill(home)
+
+    child = start(home)
+    terminal = Exec.stream(child, :input) else panic("it has no terminal")
+    var screen = tui.Pane.new(80, 24, 0)
+    wait_for(terminal, edit screen, "◐◑○○○○○○○○○●")
+    if not io.exists("{home}/.local/state/hand-me-down/badges.json") { panic("it saved elsewhere") }
+  })
 }

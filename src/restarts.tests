@@ -1,6 +1,6 @@
 // These tests start the real main many times on a simulated machine, whose games share a home.
 import extra/tui { Frame }
-import server/scenarios { HostProcess, read_file, start_command, wait, write_file }
+import server/scenarios { HostProcess, read_file, set_disk_fault, start_command, wait, write_file }
 import ./main
 import ./model { Key, Model, Place }
 import ./screens { read_message, read_screen }
@@ -124,6 +124,70 @@ test "play goes on when the home is a plain file" with scenarios {
     expect read_message(won) == "Ada gets 3, Ben 6. This badge wasn't saved."
     expect heading(window.press("\r")) == ("2. Room on the rail", "◐○○○○○○○○○○○")
     window.quit()
+  })
+}
+
+test "a full disk refuses only a new badge, which can be won again" with scenarios {
+  at_home(() => {
+    var window = Window.open()
+    _ = window.press("63")
+    set_disk_fault(:full)
+    expect read_message(window.press("r63")) == "Ada gets 3, Ben 6."
+    won = window.press("\tba")
+    expect read_message(won) == "Ada gives back 6. This badge wasn't saved."
+    expect heading(won).1 == "●○○○○○○○○○○○" and heading(play("")).1 == "◐○○○○○○○○○○○"
+
+    set_disk_fault(:ok)
+    expect not window.press("ua").text().contains("wasn't saved")
+    window.quit()
+    expect heading(play("")).1 == "●○○○○○○○○○○○"
+  })
+}
+
+test "play goes on when the disk has hung" with scenarios {
+  at_home(() => {
+    _ = play("\tba")
+    set_disk_fault(:stalled("/home/pat"))
+    var window = Window.open()
+    wait(2s)
+    expect read_message(window.press("")) == "The saved badges couldn't be read."
+    window.process.type_text("63")
+    wait(2s)
+    expect read_message(window.press("")) == "Ada gets 3, Ben 6. This badge wasn't saved."
+    expect heading(window.press("\r")) == ("2. Room on the rail", "◐○○○○○○○○○○○")
+    window.quit()
+    set_disk_fault(:ok)
+    expect heading(play("")).1 == "◑○○○○○○○○○○○"
+  })
+}
+
+test "play goes on when another game is stopped in the middle of a save" with scenarios {
+  at_home(() => {
+    _ = play("\tba")
+    var stopped = Window.open(), other = Window.open()
+    wait(1s)
+    set_disk_fault(:slow(100ms))
+    stopped.process.type_text("63")
+    wait(150ms)
+    stopped.process.signal(:stop)
+    other.process.type_text(right + "582")
+    wait(2s)
+    expect read_message(other.press("")).ends_with("This badge wasn't saved.")
+    other.quit()
+    stopped.end(:killed)
+    expect heading(play("")).1 == "◑○○○○○○○○○○○"
+  })
+}
+
+test "a save that's under way is finished when the terminal closes" with scenarios {
+  at_home(() => {
+    window = Window.open()
+    wait(1s)
+    set_disk_fault(:slow(100ms))
+    window.process.type_text("63")
+    wait(50ms)
+    window.end(each(:closed_terminal, :terminated, :ctrl_c))
+    expect heading(play("")).1 == "◐○○○○○○○○○○○"
   })
 }
 

@@ -1,10 +1,19 @@
 // The file that keeps the badges from one game to the next. Several games may share it.
+import cores
 import io
 import json { Json }
 import settings
+import tasks
 import ./app { Badge }
 import ./puzzles
 import ./round { Direction }
+
+// The game waits for the disk, but no longer than this, since it may have hung or another game may
+// have been suspended in the middle of a save.
+const time_limit = 2s
+
+// Every badge together takes under 1 KB, so a file that's larger than this isn't the game's.
+const max_bytes = 64 * 1024
 
 // Puzzles are numbered as on the screen.
 data Win { puzzle: Int, direction: Direction }
@@ -17,13 +26,7 @@ pub data UnknownPuzzle {}
 // Fails if something is there that can't be read or understood.
 pub fn load() -> Set<Badge> {
   folder = state_folder() else return Set()
-  bytes = io.read("{folder}/badges.json") catch e {
-    // A home that's a plain file has nothing saved in it.
-    if e.reason is :missing or (e.reason is :not_folder and not io.exists(folder)) { return Set() }
-    fail e
-  }
-
-  badges_in(bytes)
+  in_time(() => read_badges(folder))
 }
 
 // Adds a badge to what's saved by now, which includes any that other games have added. Fails, and
@@ -32,8 +35,29 @@ pub fn add(badge: Badge) {
   require badge.0 < puzzles.all.size
 
   folder = state_folder() else fail settings.invalid("HOME", "it isn't set")
-  io.make_folders(folder)
-  io.update("{folder}/badges.json", bytes => with_badge(bytes, badge))
+  in_time(() => {
+    // A badge that's won again is still saved, even if the disk has filled up since.
+    if read_badges(folder).has(badge) { return }
+    io.make_folders(folder)
+    io.update("{folder}/badges.json", max_bytes, bytes => with_badge(bytes, badge))
+  })
+}
+
+// A signal doesn't cut this short, so closing the terminal just after a win loses nothing.
+fn in_time<R: Owned, E>(use_disk: concurrent fn() -> R fails E) -> R {
+  tasks.uncanceled(time_limit, () => cores.without_blocking(use_disk))
+}
+
+fn read_badges(folder: Path) -> Set<Badge> {
+  bytes = io.read("{folder}/badges.json", max_bytes) catch e {
+    // A home that's a plain file has nothing saved in it.
+    if e.reason is :missing or (e.reason is :not_folder and not io.exists(folder)) { return Set() }
+    fail e
+  }
+
+  var badges = Set<Badge>()
+  for win in parse(bytes).wins { badges.add((win.puzzle - 1, win.direction)) }
+  badges
 }
 
 fn state_folder() -> Path? {
@@ -44,12 +68,6 @@ fn parse(bytes: [u8]) -> Contents {
   contents = json.decode_saved<Contents>(bytes)
   if not contents.wins.all(win => 1 <= win.puzzle <= puzzles.all.size) { fail UnknownPuzzle {} }
   contents
-}
-
-fn badges_in(bytes: [u8]) -> Set<Badge> {
-  var badges = Set<Badge>()
-  for win in parse(bytes).wins { badges.add((win.puzzle - 1, win.direction)) }
-  badges
 }
 
 fn with_badge(bytes: [u8]?, badge: Badge) -> List<u8> {

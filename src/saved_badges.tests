@@ -42,6 +42,12 @@ test "what can't be understood is refused, and left as it is" {
   expect Fs.files.keys() == [file] and Fs.files[file] == text
 }
 
+test "a file that's far too large is refused" {
+  Fs.files[file] = List.filled(1 << 20, ' ')
+  expect load() fails io.Error { reason: :too_large, .. }
+  expect add((0, :forward)) fails io.Error { reason: :too_large, .. }
+}
+
 test "a file in place of the game's folder isn't taken for an empty one" {
   Fs.files["/home/pat/.local/state/hand-me-down"] = copy "moths".bytes
   expect load() fails io.Error { reason: :not_folder, .. }

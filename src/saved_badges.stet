@@ -61,7 +61,10 @@ fn read_badges(folder: Path) -> Set<Badge> {
 }
 
 fn state_folder() -> Path? {
-  settings.path("XDG_STATE_HOME/hand-me-down") else settings.path("HOME/.local/state/hand-me-down")
+  // XDG says to ignore a relative path, which would follow the folder that the game is started in.
+  chosen = settings.path("XDG_STATE_HOME/hand-me-down")
+  if chosen is some(folder) and folder.display().starts_with("/") { return chosen }
+  settings.path("HOME/.local/state/hand-me-down")
 }
 
 fn parse(bytes: [u8]) -> Contents {

@@ -17,8 +17,9 @@ test "badges are kept in one file, by the numbers on the screen" {
   expect load().keys() == [(0, :forward), (11, :backward)]
 }
 
-test "XDG_STATE_HOME chooses the folder, unless it's empty" {
-  (state_home, path) = each(("/state", "/state/hand-me-down/badges.json"), ("", file))
+test "XDG_STATE_HOME chooses the folder, unless it's empty or relative" {
+  (state_home, path) =
+    each(("/state", "/state/hand-me-down/badges.json"), ("", file), ("state", file))
   Env.vars["XDG_STATE_HOME"] = state_home
   add((2, :backward))
   expect Fs.files.keys() == [path] and load().keys() == [(2, :backward)]

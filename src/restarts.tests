@@ -1,6 +1,8 @@
 // These tests start the real main many times on a simulated machine, whose games share a home.
 import extra/tui { Frame }
-import server/scenarios { HostProcess, read_file, set_disk_fault, start_command, wait, write_file }
+import server/scenarios {
+  HostProcess, power_loss, read_file, set_disk_fault, start_command, wait, write_file,
+}
 import ./main
 import ./model { Key, Model, Place }
 import ./screens { read_message, read_screen }
@@ -203,6 +205,36 @@ fn Window.end(self, ending: Ending) {
   }
 
   expect @process.wait_for_exit(1s) is not none
+}
+
+// A game that shows a win with no warning has promised that the badge is saved.
+fn Window.has_promised(edit self) -> Bool {
+  screen = @press("").text()
+  screen.contains("Just like the picture!") and not screen.contains("wasn't saved")
+}
+
+test "whatever fails while two games save, no badge is lost or made up" with scenarios {
+  at_home(() => {
+    earlier = if each(false, true) { heading(play("\tba")).1 } else { "○".repeat(12) }
+    var first = Window.open(), second = Window.open()
+    wait(1s)
+    promised = simulate(() => {
+      first.process.type_text(right + "582")
+      second.process.type_text(right + right + "74916")
+      [first.has_promised(), second.has_promised()]
+    })
+
+    power_loss()
+    reopened = play("")
+    expect read_message(reopened) == ""
+    badges = heading(reopened).1.char_list()
+    expect badges[0] == earlier.char_list()[0] and badges[3..].all(badge => badge == '○')
+    for at, badge in badges[1..3] { expect badge == '◐' or (badge == '○' and not promised[at]) }
+
+    // Nothing that was left behind gets in the way of the next save.
+    _ = play("63")
+    expect heading(play("")).1.starts_with(if earlier.starts_with("◑") { "●" } else { "◐" })
+  })
 }
 
 // A player makes some moves in one of two windows, and may then end that game and start another.

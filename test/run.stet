@@ -54,8 +54,7 @@ fn play_and_quit(home: Path) {
   if not exec.wait_for_end(child) is :exited(0) { panic("it didn't end cleanly") }
 }
 
-// Wins the second puzzle backward, and is killed as soon as the badge shows, since dropping a
-// child kills it.
+// Wins the second puzzle backward, and is killed as soon as the badge shows.
 fn play_and_kill(home: Path) {
   child = start(home)
   terminal = Exec.stream(child, :input) else panic("it has no terminal")
@@ -64,6 +63,7 @@ fn play_and_kill(home: Path) {
   wait_for(terminal, edit screen, "◐○○○○○○○○○○●")
   terminal.add("\tABA".bytes)
   wait_for(terminal, edit screen, "◐◑○○○○○○○○○●")
+  _ = take child  // This sends SIGKILL.
 }
 
 fn main() {
@@ -76,5 +76,6 @@ fn main() {
     var screen = tui.Pane.new(80, 24, 0)
     wait_for(terminal, edit screen, "◐◑○○○○○○○○○●")
     if not io.exists("{home}/.local/state/hand-me-down/badges.json") { panic("it saved elsewhere") }
+    _ = take child
   })
 }

@@ -50,6 +50,8 @@ pub type App {
           or (key == (@puzzle_index, @round.direction) and @round.is_solved()))
     }
   }
+  // Only a badge that has been won is saved.
+  claim if @badge_to_save is some(badge) { @solved.has(badge) and badge.0 < puzzles.all.size }
 
 // Begins with the badges of earlier games, going forward at the first puzzle that has yet to be won
 // that way, or else at the first of all.
@@ -103,6 +105,10 @@ pub fn App.hand_out(edit self, coat: Coat) {
     @round == before
   }
 
+  claim if @round != before and @round.is_solved() {
+    @badge_to_save == (@puzzle_index, @round.direction)
+  }
+
   if @round.direction == :backward {
     @message = "Going backward, you choose a child. Press Tab to hand out cards."
   } else if @round.hand_out(coat) {
@@ -123,6 +129,10 @@ pub fn App.unpick(edit self, child: Child) {
     @round.steps == before.steps + [Step { coat: returned_coat(before.closet.rows, child), child }]
   } else {
     @round == before
+  }
+
+  claim if @round != before and @round.is_solved() {
+    @badge_to_save == (@puzzle_index, @round.direction)
   }
 
   name = family.name(child)

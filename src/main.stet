@@ -8,7 +8,7 @@ import io
 import screen_io { ScreenIo }
 import terminal
 import extra/term_ui as ui
-import ./app { App }
+import ./app { App, Badge }
 import ./saved_badges
 import ./view
 
@@ -18,7 +18,15 @@ data Options is cli.Cli {}
 // How long the program has to finish after a signal such as SIGTERM.
 const time_to_stop = 5s
 
+// Badges come in only at the start, and go out only at a win.
+claim never uses App.new except [open_game]
+claim never uses saved_badges.add except [save_any_win]
+
 fn open_game() -> App {
+  claim every badge: Badge {
+    result.has_solved(badge.0, badge.1) == any saved_badges.load returned saved { saved.has(badge) }
+  }
+
   badges = saved_badges.load() catch _ {
     var app = App.new()
     app.report_unreadable_badges()
@@ -31,6 +39,8 @@ fn open_game() -> App {
 // This runs before the win is drawn or another key is read, so a badge that shows without a warning
 // is already on the disk.
 fn save_any_win(edit app: App) {
+  claim before saved_badges.add(saved) { (old app).has_solved(saved.0, saved.1) }
+
   badge = app.take_badge_to_save() else return
   saved_badges.add(badge) catch _ { app.report_unsaved_badge() }
 }

@@ -55,9 +55,7 @@ fn read_badges(folder: Path) -> Set<Badge> {
     fail e
   }
 
-  var badges = Set<Badge>()
-  for win in parse(bytes).wins { badges.add((win.puzzle - 1, win.direction)) }
-  badges
+  badges_in(bytes)
 }
 
 fn state_folder() -> Path? {
@@ -73,10 +71,53 @@ fn parse(bytes: [u8]) -> Contents {
   contents
 }
 
+fn badges_in(bytes: [u8]) -> Set<Badge> {
+  claim succeeds == any contents: Contents { reads_as(bytes, contents) }
+  claim every contents: Contents {
+    if reads_as(bytes, contents) {
+      succeeds and every badge: Badge { result.has(badge) == lists(contents, badge) }
+    }
+  }
+
+  var badges = Set<Badge>()
+  for win in parse(bytes).wins { badges.add((win.puzzle - 1, win.direction)) }
+  badges
+}
+
 fn with_badge(bytes: [u8]?, badge: Badge) -> List<u8> {
   require badge.0 < puzzles.all.size
+
+  // What can't be understood is never replaced. Otherwise, what's written can be read back, and has
+  // this badge, the earlier ones and no others.
+  claim succeeds == any before: Contents { held(bytes, before) }
+  claim every before: Contents {
+    if held(bytes, before) {
+      succeeds and any after: Contents {
+        reads_as(result, after) and every other: Badge {
+          lists(after, other) == (other == badge or lists(before, other))
+        }
+      }
+    }
+  }
 
   var contents = if bytes is some(saved) { parse(saved) } else { Contents { wins: [] } }
   contents.wins.push_unique(Win { puzzle: badge.0 + 1, direction: badge.1 })
   json.encode(contents).into_bytes()
+}
+
+// The rest of this file defines the words that claims use.
+
+spec fn reads_as(bytes: [u8], contents: Contents) -> Bool {
+  is_utf8(json.unmarked(bytes))
+    and json.means_as_saved(json.unmarked(bytes), contents)
+    and every win in contents.wins { 1 <= win.puzzle <= puzzles.all.size }
+}
+
+// A missing file has no wins.
+spec fn held(bytes: [u8]?, contents: Contents) -> Bool {
+  if bytes is some(saved) { reads_as(saved, contents) } else { contents.wins.is_empty() }
+}
+
+spec fn lists(contents: Contents, badge: Badge) -> Bool {
+  any win in contents.wins { win.puzzle == badge.0 + 1 and win.direction == badge.1 }
 }

@@ -27,13 +27,16 @@ None.
   too, and then the round can't be won without an undo.
 - Leaving a puzzle or changing direction keeps the round as it stood.
 - Only a win earns a badge, and undoing or restarting keeps it.
-- A badge is saved when it's won, in the game's own folder for state. The game writes nowhere else.
-- Rounds aren't saved, and q quits without asking. The game opens going forward, at the first puzzle
-  with no forward badge, or at puzzle 1 if they all have one.
+- The game writes nowhere but its own folder, and q quits without asking.
+- If every puzzle has a forward badge, the game opens at puzzle 1.
 - Games that are open at once don't show each other's badges until the next start.
 - With nothing saved, the game starts with no message. If what's saved can't be read or understood,
   it starts with no badges, says so on the message line, and leaves it untouched, even after a win.
 - A badge that can't be saved shows until I quit, and the message line says so at that win.
+  Winning that round again tries again, and each try looks at the file as it is by then.
+- A load or a save that takes over two seconds has failed, though a late save may still have gone
+  through. A file of over 64 KB, or with a puzzle or a field that the game doesn't know, can't be
+  understood.
 - A card keeps its place on the table, and of two of one size, the left one goes first. Cards that
   are taken back fill the table from the right.
 - A row of the picture is ticked while that child's coats match it exactly.

@@ -19,7 +19,7 @@ it until the closet is as it began.
 ```
 
 ## Playing
-It needs a UTF-8 terminal of at least 80 by 24. Nothing is saved when you quit.
+It needs a UTF-8 terminal of at least 80 by 24.
 
     stet build
     tmp/main
@@ -42,6 +42,14 @@ Capital letters do the same as small ones.
 
 The badges at the top right show which puzzles you've solved: ◐ forward, ◑ backward and ● both.
 
+## Your badges
+Each badge is saved as you win it, in `~/.local/state/hand-me-down/badges.json`. If XDG_STATE_HOME is
+set to a full path, it takes the place of `~/.local/state`. Rounds aren't saved, and the game opens
+at the first puzzle that you haven't won forward.
+
+To start afresh, quit the game and delete that file. If the game says that it couldn't be read, no
+badge is saved until you mend or delete it.
+
 ## What's proved
 These hold for any closet and any cards, and not just for the twelve puzzles.
 - An arriving coat displaces exactly the smallest larger coat in the row, or joins the end if there
@@ -61,8 +69,14 @@ These hold for any closet and any cards, and not just for the twelve puzzles.
   way only if no steps win without an undo. Its search always ends.
 
 These hold for the game with its twelve puzzles, whatever the player has done.
-- A won round has the badge for its own puzzle and direction. No badge is gained in any other way,
-  and none is lost. No round begins won.
+- A game begins with exactly the badges that were loaded, or with none if loading failed. It opens
+  going forward, at the first puzzle with no forward badge, or at puzzle 1 if they all have one.
+- A won round has the badge for its own puzzle and direction. During play, no badge is gained in any
+  other way, and none is lost. No round begins won.
+- Only a badge that the player has is ever saved.
+- Given the file's contents, loading finds exactly the badges that they list. Adding a badge makes
+  contents that can be read back, and that list that one, the earlier ones and no others. Both
+  refuse contents that can't be understood. Getting them to and from the disk is only tested.
 - A round that's left comes back as it stood, under its own puzzle and direction. Only a step, an
   undo or a restart changes a round, and then only the one that's being played.
 - A step that the rules allow is taken, and any other leaves the round as it was.
@@ -83,5 +97,11 @@ goes only one call deeper for each card.
 - That each size of coat has its own color, and a number that stands out from it, on a terminal with
   256 colors. The other colors aren't tested.
 - That a hint on the screen names the right key and goes when the position changes, and that the
-  twelve puzzles fit the screen and need no keys beyond d.
+  twelve puzzles fit the screen, need no keys beyond d and are as their stories say.
+- That every letter does the same in either case.
+- That a win is saved before it's shown, and is there at the next start however the game ended, with
+  two games open at once. Kills, power cuts and disk faults during their saves are simulated.
+- That play goes on, with a message, if the file is damaged or the disk is full or has hung.
 - That the terminal is put back after a quit or SIGTERM.
+
+The tests keep their badges on a simulated disk or in a temporary home, and never touch yours.

@@ -75,12 +75,18 @@ fn badges_in(bytes: [u8]) -> Set<Badge> {
   claim succeeds == any contents: Contents { reads_as(bytes, contents) }
   claim every contents: Contents {
     if reads_as(bytes, contents) {
-      succeeds and every badge: Badge { result.has(badge) == lists(contents, badge) }
+      succeeds and every badge: Badge { result.has(badge) == lists(contents.wins, badge) }
     }
   }
 
   var badges = Set<Badge>()
-  for win in parse(bytes).wins { badges.add((win.puzzle - 1, win.direction)) }
+  wins = parse(bytes).wins
+  for at, win in wins {
+    invariant every badge: Badge { badges.has(badge) == lists(wins[..at], badge) }
+
+    badges.add((win.puzzle - 1, win.direction))
+  }
+
   badges
 }
 
@@ -94,7 +100,7 @@ fn with_badge(bytes: [u8]?, badge: Badge) -> List<u8> {
     if held(bytes, before) {
       succeeds and any after: Contents {
         reads_as(result, after) and every other: Badge {
-          lists(after, other) == (other == badge or lists(before, other))
+          lists(after.wins, other) == (other == badge or lists(before.wins, other))
         }
       }
     }
@@ -118,6 +124,6 @@ spec fn held(bytes: [u8]?, contents: Contents) -> Bool {
   if bytes is some(saved) { reads_as(saved, contents) } else { contents.wins.is_empty() }
 }
 
-spec fn lists(contents: Contents, badge: Badge) -> Bool {
-  any win in contents.wins { win.puzzle == badge.0 + 1 and win.direction == badge.1 }
+spec fn lists(wins: [Win], badge: Badge) -> Bool {
+  any win in wins { win.puzzle == badge.0 + 1 and win.direction == badge.1 }
 }

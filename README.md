@@ -43,9 +43,9 @@ Capital letters do the same as small ones.
 The badges at the top right show which puzzles you've solved: ◐ forward, ◑ backward and ● both.
 
 ## Your badges
-Each badge is saved as you win it, in `~/.local/state/hand-me-down/badges.json`. If XDG_STATE_HOME is
-set to a full path, it takes the place of `~/.local/state`. Rounds aren't saved, and the game opens
-at the first puzzle that you haven't won forward.
+Each badge is saved as you win it, in `~/.local/state/hand-me-down/badges.json`. If XDG_STATE_HOME
+is set to a full path, it takes the place of `~/.local/state`. Rounds aren't saved, and the game
+opens at the first puzzle that you haven't won forward.
 
 To start afresh, quit the game and delete that file. If the game says that it couldn't be read, no
 badge is saved until you mend or delete it.
@@ -73,7 +73,7 @@ These hold for the game with its twelve puzzles, whatever the player has done.
   going forward, at the first puzzle with no forward badge, or at puzzle 1 if they all have one.
 - A won round has the badge for its own puzzle and direction. During play, no badge is gained in any
   other way, and none is lost. No round begins won.
-- Only a badge that the player has is ever saved.
+- The game only ever asks to save a badge that the player has.
 - Given the file's contents, loading finds exactly the badges that they list. Adding a badge makes
   contents that can be read back, and that list that one, the earlier ones and no others. Both
   refuse contents that can't be understood. Getting them to and from the disk is only tested.

@@ -14,6 +14,10 @@ None.
 7. A badge that was saved is never lost, however the game ends and however many are open.
 8. The game never gives me a badge that I didn't win, for that puzzle and that direction.
 9. Trouble with saving never stops me from playing.
+10. A deal's number always gives the same closet, cards and picture, on any machine and in any later
+    version.
+11. Every deal can be won both ways, and is as hard as its level says.
+12. Every rule that holds for the twelve puzzles and their badges holds for deals too.
 
 ## Other rules
 - A spread is a fixed handful of cards, each handed out once, in any order.
@@ -28,16 +32,37 @@ None.
 - Leaving a puzzle or changing direction keeps the round as it stood.
 - Only a win earns a badge, and undoing or restarting keeps it.
 - The game writes nowhere but its own folder, and q quits without asking.
-- If every puzzle has a forward badge, the game opens at puzzle 1.
+- The game never opens at a deal. If all twelve puzzles have a forward badge, it opens at puzzle 1.
 - Games that are open at once don't show each other's badges until the next start.
 - With nothing saved, the game starts with no message. If what's saved can't be read or understood,
   it starts with no badges, says so on the message line, and leaves it untouched, even after a win.
 - A badge that can't be saved shows until I quit, and the message line says so at that win.
   Winning that round again tries again, and each try looks at the file as it is by then.
 - A load or a save that takes over two seconds has failed, though a late save may still have gone
-  through. A file of over 64 KB, or with a puzzle or a field that the game doesn't know, can't be
-  understood.
+  through. A file of over 512 KB, or with a puzzle, a deal or a field that the game doesn't know,
+  can't be understood. There's room for every badge of every deal.
 - A card keeps its place on the table, and of two of one size, the left one goes first. Cards that
   are taken back fill the table from the right.
 - A row of the picture is ticked while that child's coats match it exactly.
 - In a window smaller than 80 by 24, no key works but those that quit.
+- No deal is won by handing out its cards smallest first or largest first, and each can be lost
+  backward. As in the puzzles with coats already hung, none is won by reading its cards off the
+  picture from the youngest child's row up.
+- A deal has at most two coats of a size. Its picture has at most four rows of five, and it fits 80
+  by 24 whatever I play.
+- No two deals have the same starting closet and picture, and a deal opens with no wait that I'd
+  notice.
+- A deal's heading gives its number and level, and going forward its story gives the true odds.
+- ← and →, and Enter after a win, stay among the twelve or in a deal's level. The first follows the
+  last. After a deal is won, the status line offers Enter for the next.
+- A deal shows the badges of its ten, such as 1411 to 1420. Deal 2 and puzzle 2 have nothing to do
+  with each other.
+- "That's all of them" and "That's every puzzle, both ways" count and appear among only the twelve,
+  and each points me to n.
+- On the page that n opens, the mark starts on the line that I'm playing and stops at either end,
+  and nothing is typed. Enter opens that line's first puzzle or deal with no badge in my direction,
+  or its first if they all have one. Choosing keeps my direction.
+- If I've typed a number there, Enter opens that deal wherever the mark is. A fifth digit is ignored,
+  and leading zeros count as digits. A number outside 1 to 3000 is cleared, and the page gives the
+  range until I type another digit.
+- Only ↑, ↓, the digits, Backspace, Enter, Esc, n and the keys that quit do anything on that page.

@@ -5,6 +5,8 @@ import json { Json }
 import settings
 import tasks
 import ./app { Badge }
+import ./catalog
+import ./deals
 import ./puzzles
 import ./round { Direction }
 
@@ -12,14 +14,19 @@ import ./round { Direction }
 // have been suspended in the middle of a save.
 const time_limit = 2s
 
-// Every badge together takes under 1 KB, so a file that's larger than this isn't the game's.
-const max_bytes = 64 * 1024
+// Every badge together takes about 220 KB, so a file that's larger than this isn't the game's.
+const max_bytes = 512 * 1024
 
-// Puzzles are numbered as on the screen.
+// Puzzles and deals are numbered as on the screen.
 data Win { puzzle: Int, direction: Direction }
-data Contents { wins: List<Win> }
+data DealWin { deal: Int, direction: Direction }
+data Contents { wins: List<Win>, deal_wins: List<DealWin> = [] }
 
-Contents is Json { is_saved = true }
+// Until a deal is won, a game from before there were deals can still read the file.
+Contents is Json {
+  is_saved = true
+  omits_defaults = true
+}
 
 pub data UnknownPuzzle {}
 
@@ -32,7 +39,7 @@ pub fn load() -> Set<Badge> {
 // Adds a badge to what's saved by now, which includes any that other games have added. Fails, and
 // changes nothing, if that can't be read or understood.
 pub fn add(badge: Badge) {
-  require badge.0 < puzzles.all.size
+  require badge.0 < catalog.size
 
   folder = state_folder() else fail settings.invalid("HOME", "it isn't set")
   in_time(() => {
@@ -68,6 +75,7 @@ fn state_folder() -> Path? {
 fn parse(bytes: [u8]) -> Contents {
   contents = json.decode_saved<Contents>(bytes)
   if not contents.wins.all(win => 1 <= win.puzzle <= puzzles.all.size) { fail UnknownPuzzle {} }
+  if not contents.deal_wins.all(win => 1 <= win.deal <= deals.count) { fail UnknownPuzzle {} }
   contents
 }
 
@@ -75,23 +83,31 @@ fn badges_in(bytes: [u8]) -> Set<Badge> {
   claim succeeds == any contents: Contents { reads_as(bytes, contents) }
   claim every contents: Contents {
     if reads_as(bytes, contents) {
-      succeeds and every badge: Badge { result.has(badge) == lists(contents.wins, badge) }
+      succeeds and every badge: Badge { result.has(badge) == lists(contents, badge) }
     }
   }
 
   var badges = Set<Badge>()
-  wins = parse(bytes).wins
+  Contents { wins, deal_wins } = parse(bytes)
   for at, win in wins {
-    invariant every badge: Badge { badges.has(badge) == lists(wins[..at], badge) }
+    invariant every badge: Badge { badges.has(badge) == lists_puzzle(wins[..at], badge) }
 
     badges.add((win.puzzle - 1, win.direction))
+  }
+
+  for at, win in deal_wins {
+    invariant every badge: Badge {
+      badges.has(badge) == (lists_puzzle(wins, badge) or lists_deal(deal_wins[..at], badge))
+    }
+
+    badges.add((catalog.index_of_deal(win.deal), win.direction))
   }
 
   badges
 }
 
 fn with_badge(bytes: [u8]?, badge: Badge) -> List<u8> {
-  require badge.0 < puzzles.all.size
+  require badge.0 < catalog.size
 
   // What can't be understood is never replaced. Otherwise, what's written can be read back, and has
   // this badge, the earlier ones and no others.
@@ -100,14 +116,19 @@ fn with_badge(bytes: [u8]?, badge: Badge) -> List<u8> {
     if held(bytes, before) {
       succeeds and any after: Contents {
         reads_as(result, after) and every other: Badge {
-          lists(after.wins, other) == (other == badge or lists(before.wins, other))
+          lists(after, other) == (other == badge or lists(before, other))
         }
       }
     }
   }
 
   var contents = if bytes is some(saved) { parse(saved) } else { Contents { wins: [] } }
-  contents.wins.push_unique(Win { puzzle: badge.0 + 1, direction: badge.1 })
+  (index, direction) = badge
+  match catalog.deal_at(index) {
+    some(deal) => contents.deal_wins.push_unique(DealWin { deal, direction })
+    none => contents.wins.push_unique(Win { puzzle: index + 1, direction })
+  }
+
   json.encode(contents).into_bytes()
 }
 
@@ -116,14 +137,26 @@ fn with_badge(bytes: [u8]?, badge: Badge) -> List<u8> {
 spec fn reads_as(bytes: [u8], contents: Contents) -> Bool {
   is_utf8(json.unmarked(bytes))
     and json.means_as_saved(json.unmarked(bytes), contents)
-    and every win in contents.wins { 1 <= win.puzzle <= puzzles.all.size }
+    and (every win in contents.wins { 1 <= win.puzzle <= puzzles.all.size })
+    and every win in contents.deal_wins { 1 <= win.deal <= deals.count }
 }
 
 // A missing file has no wins.
 spec fn held(bytes: [u8]?, contents: Contents) -> Bool {
-  if bytes is some(saved) { reads_as(saved, contents) } else { contents.wins.is_empty() }
+  if bytes is some(saved) { return reads_as(saved, contents) }
+  contents.wins.is_empty() and contents.deal_wins.is_empty()
 }
 
-spec fn lists(wins: [Win], badge: Badge) -> Bool {
+spec fn lists(contents: Contents, badge: Badge) -> Bool {
+  lists_puzzle(contents.wins, badge) or lists_deal(contents.deal_wins, badge)
+}
+
+spec fn lists_puzzle(wins: [Win], badge: Badge) -> Bool {
   any win in wins { win.puzzle == badge.0 + 1 and win.direction == badge.1 }
+}
+
+spec fn lists_deal(wins: [DealWin], badge: Badge) -> Bool {
+  any win in wins {
+    puzzles.all.size + win.deal == badge.0 + 1 and win.direction == badge.1
+  }
 }

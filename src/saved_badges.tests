@@ -17,6 +17,29 @@ test "badges are kept in one file, by the numbers on the screen" {
   expect load().keys() == [(0, :forward), (11, :backward)]
 }
 
+test "a deal's badge is kept apart from those of the puzzles, which an earlier game saved" {
+  Fs.files[file] = copy `{"wins":[{"puzzle":2,"direction":"forward"}]}`.bytes
+  second = (catalog.index_of_deal(2), Direction.backward)
+  add(second)
+  expect Fs.files[file]
+    == `{"wins":[{"puzzle":2,"direction":"forward"}],"deal_wins":[{"deal":2,"direction":"backward"}]}`
+  add((0, :forward))
+  expect load().keys() == [(1, :forward), (0, :forward), second]
+}
+
+test "there's room for every badge, even if the file has been laid out for reading" {
+  var contents = Contents { wins: [] }
+  for direction in Direction.all {
+    for puzzle in 1..=12 { contents.wins.push(Win { puzzle, direction }) }
+    for deal in 1..=3000 { contents.deal_wins.push(DealWin { deal, direction }) }
+  }
+
+  _ = contents.deal_wins.pop()
+  Fs.files[file] = json.pretty(json.encode(contents)).into_bytes()
+  add((catalog.index_of_deal(3000), :backward))
+  expect load().size == 2 * 3012
+}
+
 test "XDG_STATE_HOME chooses the folder, unless it's empty or relative" {
   (state_home, path) =
     each(("/state", "/state/hand-me-down/badges.json"), ("", file), ("state", file))
@@ -36,6 +59,9 @@ test "what can't be understood is refused, and left as it is" {
     `{"wins":[{"puzzle":1,"direction":"sideways"}]}`,
     `{"wins":[{"puzzle":1}]}`,
     `{"wins":[],"stars":3}`,
+    `{"wins":[],"deal_wins":[{"deal":0,"direction":"forward"}]}`,
+    `{"wins":[],"deal_wins":[{"deal":3001,"direction":"forward"}]}`,
+    `{"wins":[],"deal_wins":[{"puzzle":1,"direction":"forward"}]}`,
   )
   Fs.files[file] = copy text.bytes
   expect load() fails json.Error { .. } | UnknownPuzzle {}

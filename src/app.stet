@@ -1,13 +1,15 @@
 // The state of the game, and what the player can do to it. This module knows nothing about keys or
 // the screen.
+import ./catalog
 import ./closet { Child, Coat, is_corner, max_children, returned_coat }
+import ./deals
 import ./family
 import ./flight { Flight, Way }
 import ./hints
 import ./puzzles
 import ./round { Direction, Round, Step, coats_of }
 
-// The index of a puzzle, and the direction in which it was won.
+// The index of a puzzle or a deal in the catalog, and the direction in which it was won.
 pub type Badge = (Size, Direction)
 
 pub type App {
@@ -26,9 +28,9 @@ pub type App {
   pub readonly is_showing_rules: Bool = false,
 }
   // Each round is kept under its own puzzle and direction.
-  claim @puzzle_index < puzzles.all.size and @round.puzzle == puzzles.all[@puzzle_index]
+  claim @puzzle_index < catalog.size and @round.puzzle == catalog.puzzle(@puzzle_index)
   claim every key, round in @set_aside {
-    key.0 < puzzles.all.size and round.puzzle == puzzles.all[key.0] and round.direction == key.1
+    key.0 < catalog.size and round.puzzle == catalog.puzzle(key.0) and round.direction == key.1
   }
   claim if @flight is some(flight) { not flight.has_landed() }
   // Only a step, an undo or a restart changes a round, and then only the one that's being played.
@@ -36,7 +38,7 @@ pub type App {
   claim every method except [hand_out, unpick, undo, restart] {
     @round_at(old @puzzle_index, old @round.direction) == old @round
   }
-  claim every method except [change_puzzle, turn_around, go_to] {
+  claim every method except [change_puzzle, open_deal, turn_around, go_to] {
     @puzzle_index == old @puzzle_index and @round.direction == old @round.direction
   }
   // A won round has its badge. A badge is never lost, and the only one that can be gained is that
@@ -51,7 +53,7 @@ pub type App {
     }
   }
   // Only a badge that has been won is saved.
-  claim if @badge_to_save is some(badge) { @solved.has(badge) and badge.0 < puzzles.all.size }
+  claim if @badge_to_save is some(badge) { @solved.has(badge) and badge.0 < catalog.size }
 
 // Begins with the badges of earlier games, going forward at the first puzzle that has yet to be won
 // that way, or else at the first of all.
@@ -74,18 +76,19 @@ pub fn App.new(take solved: Set<Badge> = Set()) -> App {
 }
 
 fn new_round(puzzle_index: Size, direction: Direction) -> Round {
-  require puzzle_index < puzzles.all.size
+  require puzzle_index < catalog.size
 
   // No badge is given just for looking at a puzzle.
   claim not result.is_solved()
 
-  Round(puzzles.all[puzzle_index], direction)
+  Round(catalog.puzzle(puzzle_index), direction)
 }
 
 pub fn App.has_solved(self, puzzle_index: Size, direction: Direction) -> Bool {
   @solved.has((puzzle_index, direction))
 }
 
+// This counts only the twelve.
 pub fn App.has_solved_all(self, direction: Direction) -> Bool {
   claim result == every index in 0..puzzles.all.size { @solved.has((index, direction)) }
 
@@ -246,13 +249,26 @@ pub fn App.open_rules(edit self) { @is_showing_rules = true }
 
 pub fn App.close_rules(edit self) { @is_showing_rules = false }
 
-// The first puzzle follows the last.
+pub fn App.group(self) -> catalog.Group { catalog.group_of(@puzzle_index) }
+
+// The first of a group follows its last.
 pub fn App.change_puzzle(edit self, offset: Int) {
   require offset == 1 or offset == -1
-  claim @puzzle_index == (old @puzzle_index + offset).floor_mod(puzzles.all.size)
+
+  spec before = (old self).group()
+  claim @group() == before
+  claim (@puzzle_index - old @puzzle_index - offset).floor_mod(before.size()) == 0
   claim @round.direction == old @round.direction
 
-  @go_to((@puzzle_index + offset).floor_mod(puzzles.all.size), @round.direction)
+  group = @group()
+  place = (@puzzle_index - group.first() + offset).floor_mod(group.size())
+  @go_to(group.first() + place, @round.direction)
+}
+
+pub fn App.open_deal(edit self, number: deals.Number) {
+  claim catalog.deal_at(@puzzle_index) == number and @round.direction == old @round.direction
+
+  @go_to(catalog.index_of_deal(number), @round.direction)
 }
 
 pub fn App.turn_around(edit self) {
@@ -262,7 +278,7 @@ pub fn App.turn_around(edit self) {
 }
 
 fn App.go_to(edit self, puzzle_index: Size, direction: Direction) {
-  require puzzle_index < puzzles.all.size
+  require puzzle_index < catalog.size
   claim @puzzle_index == puzzle_index and @round.direction == direction
 
   @set_aside[(@puzzle_index, @round.direction)] = @round

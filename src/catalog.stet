@@ -1,9 +1,15 @@
 // Gives an index to all that can be played: first the twelve puzzles, and then the deals. An index
 // is never shown or saved, since a new puzzle would move the deals along.
-import ./deals
-import ./puzzles
+import ./deals { Level }
+import ./puzzles { Puzzle }
 
 pub const size = puzzles.all.size + deals.count
+
+pub fn puzzle(index: Size) -> Puzzle {
+  require index < size
+
+  if deal_at(index) is some(number) { deals.deal(number) } else { puzzles.all[index] }
+}
 
 pub fn index_of_deal(number: deals.Number) -> Size { puzzles.all.size + number - 1 }
 
@@ -13,3 +19,30 @@ pub fn deal_at(index: Size) -> deals.Number? {
 
   if index < puzzles.all.size { none } else { index - puzzles.all.size + 1 }
 }
+
+// The arrows stay in a group, whose indexes are consecutive.
+pub type Group = twelve | level(Level)
+
+pub fn group_of(index: Size) -> Group {
+  require index < size
+  claim result.first() <= index < result.end()
+
+  if deal_at(index) is some(number) { :level(deals.level_of(number)) } else { :twelve }
+}
+
+pub fn Group.first(self) -> Size {
+  match self {
+    :twelve => 0
+    :level(level) => index_of_deal(Int(level) * deals.per_level + 1)
+  }
+}
+
+pub fn Group.size(self) -> Size {
+  match self {
+    :twelve => puzzles.all.size
+    :level(_) => deals.per_level
+  }
+}
+
+// The index after the group's last.
+pub fn Group.end(self) -> Size { @first() + @size() }

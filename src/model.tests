@@ -1,6 +1,7 @@
 // A slow, plain version of the game, for tests to compare the screen with. It's written from the
-// spec and the notes, and takes nothing from the real game but the list of puzzles.
+// spec and the notes, and takes nothing from the real game but the puzzles and the deals.
 import ./closet { Coat }
+import ./deals
 import ./puzzles { Puzzle }
 import ./screens { Seen, SeenRow }
 
@@ -28,10 +29,20 @@ fn Turn.account(self, is_down: Bool) -> Text {
   parts.join(", ") + "."
 }
 
-pub data Place { puzzle: Int = 0, is_forward: Bool = true }
+// The number is the one on the screen.
+pub data Place { is_deal: Bool = false, number: Int = 1, is_forward: Bool = true }
+
+// 0 for the twelve, and 1 to 3 for Easy, Middling and Hard.
+fn Place.line(self) -> Int {
+  if @is_deal { (@number + 999) / 1000 } else { 0 }
+}
+
+// The first and the last number of each line.
+const ranges = [(1, puzzle_count), (1, 1000), (1001, 2000), (2001, 3000)]
 
 pub data Model {
   place: Place = Place {},
+  puzzle: Puzzle = puzzles.all[0],
   turns_by_place: Map<Place, List<Turn>> = Map(),
   won: Set<Place> = Set(),
   // What came of the last key.
@@ -40,9 +51,25 @@ pub data Model {
 
 // A game that starts after these were won.
 pub fn Model.after(won: Set<Place>) -> Model {
-  unwon =
-    List.filled_by(puzzle_count, puzzle => Place { puzzle }).filter(place => not won.has(place))
-  Model { place: unwon.first() else Place {}, won }
+  var model = Model { won }
+  model.open_first_unwon(0)
+  model
+}
+
+fn Model.open_first_unwon(edit self, line: Int) {
+  (first, last) = ranges[line]
+  is_deal = line > 0
+  for number in first..=last {
+    if not @won.has(Place { ..@place, is_deal, number }) { return @open(is_deal, number) }
+  }
+
+  @open(is_deal, first)
+}
+
+pub fn Model.open(edit self, is_deal: Bool, number: Int) {
+  @place = Place { ..@place, is_deal, number }
+  @puzzle = if is_deal { deals.deal(number) } else { puzzles.all[number - 1] }
+  @message = ""
 }
 
 pub fn Model.press(edit self, key: Key) {
@@ -62,9 +89,14 @@ pub fn Model.press(edit self, key: Key) {
   if @is_won() { @won.add(@place) }
 
   if key == :tab { @place.is_forward = not @place.is_forward }
-  if key == :left { @place.puzzle = (@place.puzzle - 1).floor_mod(puzzle_count) }
+  (first, last) = ranges[@place.line()]
+  number = @place.number
+  if key == :left {
+    @open(@place.is_deal, if number == first { last } else { number - 1 })
+  }
+
   if key == :right or (key == :enter and @is_won()) {
-    @place.puzzle = (@place.puzzle + 1) % puzzle_count
+    @open(@place.is_deal, if number == last { first } else { number + 1 })
   }
 }
 
@@ -94,17 +126,15 @@ pub fn Model.legal_keys(self) -> List<Key> {
 
 pub fn Model.is_won(self) -> Bool { @rows() == @goal() }
 
-fn Model.puzzle(self) -> read Puzzle { puzzles.all[@place.puzzle] }
-
 fn Model.turns(self) -> List<Turn> { @turns_by_place.get(@place) else [] }
 
 fn Model.rows(self) -> List<List<Coat>> {
   if @turns().last() is some(turn) { return turn.rows }
-  if @place.is_forward { @puzzle().start.rows } else { @puzzle().picture.rows }
+  if @place.is_forward { @puzzle.start.rows } else { @puzzle.picture.rows }
 }
 
 fn Model.goal(self) -> List<List<Coat>> {
-  if @place.is_forward { @puzzle().picture.rows } else { @puzzle().start.rows }
+  if @place.is_forward { @puzzle.picture.rows } else { @puzzle.start.rows }
 }
 
 fn Model.cards_left(self) -> List<Coat> { @table().filter_map(card => card) }
@@ -112,7 +142,7 @@ fn Model.cards_left(self) -> List<Coat> { @table().filter_map(card => card) }
 // The children who can give a coat back.
 fn Model.givers(self) -> List<Int> {
   var givers = List<Int>()
-  if @place.is_forward or @turns().size == @puzzle().cards.size { return givers }
+  if @place.is_forward or @turns().size == @puzzle.cards.size { return givers }
   rows = @rows()
   for child, row in rows {
     if row.size > (rows.get(child + 1)?.size else 0) { givers.push(child) }
@@ -122,7 +152,7 @@ fn Model.givers(self) -> List<Int> {
 }
 
 fn Model.table(self) -> List<Coat?> {
-  var table: List<Coat?> = @puzzle().cards.map(card => if @place.is_forward { card } else { none })
+  var table: List<Coat?> = @puzzle.cards.map(card => if @place.is_forward { card } else { none })
   for at, turn in @turns() {
     if @place.is_forward {
       table[table.find(turn.card()) else panic("the card was on the table")] = none
@@ -172,10 +202,20 @@ fn exchange(row: [Coat], leaving: Coat, arriving: Coat) -> List<Coat> {
 pub fn Model.seen(self) -> Seen {
   is_forward = @place.is_forward
   played = @turns().map(turn => " {turn.card()}").join("")
+  (first, shown) = if @place.is_deal {
+    ((@place.number - 1) / 10 * 10 + 1, 10)
+  } else {
+    (1, puzzle_count)
+  }
+
   Seen {
-    title: "{@place.puzzle + 1}. {@puzzle().title}",
-    badges: List.filled_by(puzzle_count, puzzle => @badge(puzzle)).join(""),
-    highlighted_badges: [@place.puzzle],
+    title: if @place.is_deal {
+      "Deal {@place.number}, {["Easy", "Middling", "Hard"][@place.line() - 1]}"
+    } else {
+      "{@place.number}. {@puzzle.title}"
+    },
+    badges: List.filled_by(shown, at => @badge(first + at)).join(""),
+    highlighted_badges: [@place.number - first],
     table_title: if is_forward { "Cards to hand out" } else { "Cards taken back" },
     table_note: if not is_forward {
       "Last one first"
@@ -191,9 +231,13 @@ pub fn Model.seen(self) -> Seen {
   }
 }
 
-fn Model.badge(self, puzzle: Int) -> Text {
-  forward = @won.has(Place { puzzle, is_forward: true })
-  backward = @won.has(Place { puzzle, is_forward: false })
+fn Model.badges_on(self, line: Int, is_forward: Bool) -> Int {
+  @won.count(place => place.line() == line and place.is_forward == is_forward)
+}
+
+fn Model.badge(self, number: Int) -> Text {
+  forward = @won.has(Place { ..@place, number, is_forward: true })
+  backward = @won.has(Place { ..@place, number, is_forward: false })
   ["○", "◐", "◑", "●"][Int(forward) + 2 * Int(backward)]
 }
 
@@ -201,7 +245,7 @@ fn Model.seen_row(self, child: Int) -> SeenRow {
   var marks = List<Int>()
   for at, turn in @turns() {
     if turn.child() != child { continue }
-    if @place.is_forward { marks.push(at + 1) } else { marks.insert(0, @puzzle().cards.size - at) }
+    if @place.is_forward { marks.push(at + 1) } else { marks.insert(0, @puzzle.cards.size - at) }
   }
 
   coats = @rows().get(child) else []
@@ -218,18 +262,19 @@ fn Model.seen_row(self, child: Int) -> SeenRow {
 fn Model.status(self) -> Text {
   if @is_won() {
     cheer = if @place.is_forward { "Just like the picture!" } else { "Just as it began!" }
-    if @won.size == 2 * puzzle_count {
+    if @place.is_deal { return "{cheer} Press Enter for the next deal." }
+    if @badges_on(0, true) + @badges_on(0, false) == 2 * puzzle_count {
       return "{cheer} That's every puzzle, both ways. Everyone is warm."
     }
 
-    if @won.count(place => place.is_forward == @place.is_forward) == puzzle_count {
+    if @badges_on(0, @place.is_forward) == puzzle_count {
       return "{cheer} That's all of them. Press Tab to try the other way."
     }
 
     return "{cheer} Press Enter for the next puzzle."
   }
 
-  if @turns().size == @puzzle().cards.size {
+  if @turns().size == @puzzle.cards.size {
     if @place.is_forward {
       return "That's every card, but it isn't the picture. Undo, or restart."
     }

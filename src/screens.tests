@@ -27,10 +27,11 @@ pub data Seen {
 
 pub fn read_screen(frame: Frame) -> Seen {
   lines = cells_of(frame)
+  badges = text_of(lines[0][67..])
   Seen {
     title: text_of(lines[0][25..67]),
-    badges: text_of(lines[0][67..]),
-    highlighted_badges: reversed_columns(frame).map(column => column - 67),
+    badges,
+    highlighted_badges: reversed_columns(frame).map(column => column - (79 - badges.char_count())),
     table_title: text_of(lines[3][..23]),
     table_note: text_of(lines[4][..23]),
     table: read_table(lines[4][23..]),

@@ -1,12 +1,12 @@
 // Draws the whole game on a frame of a fixed size.
 import extra/tui { Frame, Run, Style }
 import ./app { App }
+import ./catalog { Group }
 import ./closet { Coat }
 import ./coat_art { draw_card, draw_card_space, draw_coat }
 import ./family
 import ./flight { Flight, ticks_per_leg }
 import ./hallway { Layout, PencilMark }
-import ./puzzles
 import ./round { Direction, Round }
 
 pub const columns = 80
@@ -15,6 +15,9 @@ pub const rows = 24
 const cards_x = 23
 const cards_y = 3
 const card_pitch = 6
+
+// A deal shows the badges of its ten, such as 1411 to 1420.
+const deal_badges_shown = 10
 
 const backward_story =
   "Backward: a child's last coat goes up a row, and bumps the next smaller one."
@@ -44,7 +47,8 @@ pub fn draw(app: App) -> Frame {
 fn draw_heading(edit frame: Frame, app: App) {
   puzzle = app.round.puzzle
   frame.put(1, 0, "The Hand Me Down Game · ", dim)
-  frame.append("{app.puzzle_index + 1}. {puzzle.title}", bold)
+  if app.group() == :twelve { frame.append("{app.puzzle_index + 1}. ", bold) }
+  frame.append(puzzle.title, bold)
   frame.put(
     1,
     1,
@@ -52,10 +56,18 @@ fn draw_heading(edit frame: Frame, app: App) {
     plain,
   )
 
-  for index in 0..puzzles.all.size {
+  draw_badges(edit frame, app)
+}
+
+fn draw_badges(edit frame: Frame, app: App) {
+  group = app.group()
+  shown = if group == :twelve { group.size() } else { deal_badges_shown }
+  first = app.puzzle_index - (app.puzzle_index - group.first()) % shown
+  for place in 0..shown {
+    index = first + place
     badge = progress_badge(app.has_solved(index, :forward), app.has_solved(index, :backward))
     style = Style { ..if badge == "○" { dim } else { success }, reverse: index == app.puzzle_index }
-    frame.put(columns - 1 - puzzles.all.size + index, 0, badge, style)
+    frame.put(columns - 1 - shown + place, 0, badge, style)
   }
 }
 
@@ -148,6 +160,7 @@ fn status(app: App) -> Run {
   if round.is_solved() {
     cheer = if round.direction == :forward { "Just like the picture!" } else { "Just as it began!" }
     next = what_is_next(
+      app.group(),
       app.has_solved_all(round.direction),
       app.has_solved_all(:forward) and app.has_solved_all(:backward),
     )
@@ -177,10 +190,11 @@ fn status(app: App) -> Run {
   Run { text: "Whose last coat goes back? Press {choices.join(", ")}.", style: dim }
 }
 
-table what_is_next(solved_all_this_way: Bool, solved_all_both_ways: Bool) -> Str {
-  _     | true => "That's every puzzle, both ways. Everyone is warm."
-  true  | _    => "That's all of them. Press Tab to try the other way."
-  false | _    => "Press Enter for the next puzzle."
+table what_is_next(group: Group, solved_all_this_way: Bool, solved_all_both_ways: Bool) -> Str {
+  :level(_) | _     | _    => "Press Enter for the next deal."
+  :twelve   | _     | true => "That's every puzzle, both ways. Everyone is warm."
+  :twelve   | true  | _    => "That's all of them. Press Tab to try the other way."
+  :twelve   | false | _    => "Press Enter for the next puzzle."
 }
 
 fn draw_key_help(edit frame: Frame, direction: Direction) {

@@ -1,5 +1,7 @@
 // A Session runs the view with no terminal.
+import ./app { Badge }
 import ./closet { Coat }
+import ./deals
 import ./model { Key, Model }
 import ./orders { every_order }
 import ./puzzles
@@ -310,6 +312,13 @@ fn Pair.at_puzzle(index: Size) -> Pair {
   pair
 }
 
+fn Pair.at_deal(number: deals.Number) -> Pair {
+  var pair = Pair {}
+  pair.game.app.open_deal(number)
+  pair.model.open(is_deal: true, number)
+  pair
+}
+
 // Checks the whole screen after this key, and both ends of any flight that it starts.
 fn Pair.press(edit self, key: Key) {
   before = @model.seen()
@@ -399,7 +408,17 @@ type Actions = List<Action> where it.size <= 12
 type PuzzleIndex = Int where 0 <= it < puzzles.all.size
 
 test "the whole screen agrees with the model in any play" (first: PuzzleIndex, actions: Actions) {
-  var pair = Pair.at_puzzle(first)
+  check_play(Pair.at_puzzle(first), actions)
+}
+
+test "the whole screen agrees with the model in any play of deals" (
+  first: deals.Number,
+  actions: Actions,
+) {
+  check_play(Pair.at_deal(first), actions)
+}
+
+fn check_play(take pair: Pair, actions: Actions) {
   for action in actions {
     match action {
       :press(key) => pair.press(key)
@@ -475,4 +494,39 @@ test "the whole screen agrees with the model for every closet that each puzzle c
   if each(false, true) { pair.press(:tab) }
   pair.explore(edit met)
   expect met.has(pair.game.app.round.goal().rows)
+}
+
+test "the whole screen agrees with the model for every closet that a deal of each level can reach" {
+  set_time_limit(120s)
+  var pair = Pair.at_deal(each(1, 1417, 3000)), met = Set<List<List<Coat>>>()
+  if each(false, true) { pair.press(:tab) }
+  pair.explore(edit met)
+  expect met.has(pair.game.app.round.goal().rows)
+}
+
+test "the arrows and Enter go round a level, and each round is kept as it stood" {
+  (first, last) = each((1, 1000), (1001, 2000), (2001, 3000))
+  var pair = Pair.at_deal(first)
+  if each(false, true) { pair.press(:tab) }
+  pair.press(pair.model.legal_keys()[0])
+  pair.press(:left)
+  expect pair.game.screen().contains("Deal {last},")
+  pair.follow_hints()
+  expect pair.game.screen().contains("! Press Enter for the next deal.")
+  for key in [Key.enter, :right, :left, :left, :right] { pair.press(key) }
+  expect pair.game.screen().contains("Deal {first},") and pair.game.app.round.steps.size == 1
+}
+
+test "a won deal offers the next, even once the twelve are all won" {
+  var pair = Pair.at_deal(2)
+  pair.follow_hints()
+  var game = Game { app: App.new(Set.of(badges_up_to(puzzles.all.size))) }
+  game.app.open_deal(2)
+  _ = game.press(pair.game.app.round.steps.map(step => "{step.coat}").join(""))
+  expect read_screen(game.frame()) == pair.model.seen()
+}
+
+// The badges for both directions, of this many from the start of the catalog.
+fn badges_up_to(count: Size) -> List<Badge> {
+  Direction.all.flat_map(direction => List.filled_by(count, index => (index, direction)))
 }

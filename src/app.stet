@@ -1,6 +1,7 @@
 // The state of the game, and what the player can do to it. This module knows nothing about keys or
 // the screen.
-import ./catalog
+import ./catalog { Group }
+import ./chooser { Chooser }
 import ./closet { Child, Coat, is_corner, max_children, returned_coat }
 import ./deals
 import ./family
@@ -26,6 +27,8 @@ pub type App {
   // The last step, until it has been shown.
   pub readonly flight: Flight? = none,
   pub readonly is_showing_rules: Bool = false,
+  // The page for choosing what to play, while it's open.
+  pub readonly chooser: Chooser? = none,
 }
   // Each round is kept under its own puzzle and direction.
   claim @puzzle_index < catalog.size and @round.puzzle == catalog.puzzle(@puzzle_index)
@@ -38,7 +41,7 @@ pub type App {
   claim every method except [hand_out, unpick, undo, restart] {
     @round_at(old @puzzle_index, old @round.direction) == old @round
   }
-  claim every method except [change_puzzle, open_deal, turn_around, go_to] {
+  claim every method except [change_puzzle, choose, open_deal, open_group, turn_around, go_to] {
     @puzzle_index == old @puzzle_index and @round.direction == old @round.direction
   }
   // A won round has its badge. A badge is never lost, and the only one that can be gained is that
@@ -66,13 +69,16 @@ pub fn App.new(take solved: Set<Badge> = Set()) -> App {
     result.puzzle_index == 0 and result.has_solved_all(:forward)
   }
 
-  for puzzle_index in 0..puzzles.all.size {
-    if not solved.has((puzzle_index, :forward)) {
-      return App { puzzle_index, round: new_round(puzzle_index, :forward), solved }
-    }
+  puzzle_index = first_to_play(solved, :twelve, :forward)
+  App { puzzle_index, round: new_round(puzzle_index, :forward), solved }
+}
+
+fn first_to_play(solved: Set<Badge>, group: Group, direction: Direction) -> Size {
+  for index in group.first()..group.end() {
+    if not solved.has((index, direction)) { return index }
   }
 
-  App { round: new_round(0, :forward), solved }
+  group.first()
 }
 
 fn new_round(puzzle_index: Size, direction: Direction) -> Round {
@@ -97,6 +103,18 @@ pub fn App.has_solved_all(self, direction: Direction) -> Bool {
   }
 
   true
+}
+
+pub fn App.count_solved(self, group: Group, direction: Direction) -> Int {
+  claim result
+    == range_list(group.first(), group.end()).count(index => @solved.has((index, direction)))
+
+  var count = 0
+  for index in group.first()..group.end() {
+    if @has_solved(index, direction) { count += 1 }
+  }
+
+  count
 }
 
 pub fn App.hand_out(edit self, coat: Coat) {
@@ -249,7 +267,28 @@ pub fn App.open_rules(edit self) { @is_showing_rules = true }
 
 pub fn App.close_rules(edit self) { @is_showing_rules = false }
 
-pub fn App.group(self) -> catalog.Group { catalog.group_of(@puzzle_index) }
+pub fn App.open_chooser(edit self) { @chooser = Chooser(@group()) }
+
+pub fn App.close_chooser(edit self) { @chooser = none }
+
+pub fn App.edit_chooser(edit self, change: fn(edit Chooser)) {
+  if edit @chooser is some(page) { change(edit page) }
+}
+
+// Opens what the page has chosen. The page stays open if it refuses the number that was typed.
+pub fn App.choose(edit self) {
+  claim @round.direction == old @round.direction
+
+  edit page = @chooser else return
+  choice = page.submit() else return
+  @close_chooser()
+  match choice {
+    :group(group) => @open_group(group)
+    :deal(number) => @open_deal(number)
+  }
+}
+
+pub fn App.group(self) -> Group { catalog.group_of(@puzzle_index) }
 
 // The first of a group follows its last.
 pub fn App.change_puzzle(edit self, offset: Int) {
@@ -269,6 +308,18 @@ pub fn App.open_deal(edit self, number: deals.Number) {
   claim catalog.deal_at(@puzzle_index) == number and @round.direction == old @round.direction
 
   @go_to(catalog.index_of_deal(number), @round.direction)
+}
+
+// Opens the group's first that has yet to be won in this direction, or else its first of all.
+fn App.open_group(edit self, group: Group) {
+  claim @group() == group and @round.direction == old @round.direction
+  claim every index in group.first()..@puzzle_index { @has_solved(index, @round.direction) }
+  claim if @has_solved(@puzzle_index, @round.direction) {
+    @puzzle_index == group.first()
+      and every index in group.first()..group.end() { @has_solved(index, @round.direction) }
+  }
+
+  @go_to(first_to_play(@solved, group, @round.direction), @round.direction)
 }
 
 pub fn App.turn_around(edit self) {

@@ -23,11 +23,20 @@ pub fn deal_at(index: Size) -> deals.Number? {
 // The arrows stay in a group, whose indexes are consecutive.
 pub type Group = twelve | level(Level)
 
+pub const groups: List<Group> = [:twelve, :level(:easy), :level(:middling), :level(:hard)]
+
 pub fn group_of(index: Size) -> Group {
   require index < size
   claim result.first() <= index < result.end()
 
   if deal_at(index) is some(number) { :level(deals.level_of(number)) } else { :twelve }
+}
+
+pub fn Group.title(self) -> Str {
+  match self {
+    :twelve => "The twelve puzzles"
+    :level(level) => level.title
+  }
 }
 
 pub fn Group.first(self) -> Size {

@@ -3,12 +3,27 @@
 import ./closet { Coat }
 import ./deals
 import ./puzzles { Puzzle }
-import ./screens { Seen, SeenRow }
+import ./screens { Seen, SeenPage, SeenRow }
 
 const puzzle_count = puzzles.all.size
 const names: List<Text> = ["Ada", "Ben", "Cleo", "Dev", "Eli", "Fay", "Gus", "Hal", "Ivy"]
 
-pub type Key = number(Coat) | initial(Initial) | undo | restart | tab | left | right | enter
+pub type Key =
+  | number(Coat)
+  | initial(Initial)
+  | undo
+  | restart
+  | tab
+  | left
+  | right
+  | enter
+  | n
+  | up
+  | down
+  | escape
+  | zero
+  | backspace
+
 pub type Initial = Int where 0 <= it <= 3
 
 // The closet after a turn, and the coat that each child got or gave back, with the eldest's first.
@@ -40,6 +55,10 @@ fn Place.line(self) -> Int {
 // The first and the last number of each line.
 const ranges = [(1, puzzle_count), (1, 1000), (1001, 2000), (2001, 3000)]
 
+const line_names: List<Text> = ["The twelve puzzles", "Easy", "Middling", "Hard"]
+
+data Page { mark: Int, digits: List<Int> = [], notice: Text = "" }
+
 pub data Model {
   place: Place = Place {},
   puzzle: Puzzle = puzzles.all[0],
@@ -47,6 +66,7 @@ pub data Model {
   won: Set<Place> = Set(),
   // What came of the last key.
   message: Text = "",
+  page: Page? = none,
 }
 
 // A game that starts after these were won.
@@ -66,13 +86,15 @@ fn Model.open_first_unwon(edit self, line: Int) {
   @open(is_deal, first)
 }
 
-pub fn Model.open(edit self, is_deal: Bool, number: Int) {
+fn Model.open(edit self, is_deal: Bool, number: Int) {
   @place = Place { ..@place, is_deal, number }
   @puzzle = if is_deal { deals.deal(number) } else { puzzles.all[number - 1] }
   @message = ""
 }
 
 pub fn Model.press(edit self, key: Key) {
+  if @page is some(page) { return @press_on_page(page, key) }
+  if key == :n { @page = Page { mark: @place.line() } }
   @message = @message_after(key)
   var turns = @turns()
   match key {
@@ -80,9 +102,9 @@ pub fn Model.press(edit self, key: Key) {
       turns.push(pass_down(@rows(), coat))
     }
     :initial(child) => if @givers().has(child) { turns.push(pass_up(@rows(), child)) }
-    :undo => _ = turns.pop()
+    :undo | :backspace => _ = turns.pop()
     :restart => turns.clear()
-    :tab | :left | :right | :enter => {}
+    :tab | :left | :right | :enter | :n | :up | :down | :escape | :zero => {}
   }
 
   @turns_by_place[@place] = turns
@@ -100,6 +122,39 @@ pub fn Model.press(edit self, key: Key) {
   }
 }
 
+fn Model.press_on_page(edit self, page: Page, key: Key) {
+  number = page.digits.map(digit => "{digit}").join("").to_int()
+  @page = match key {
+    :up => Page { ..page, mark: max(page.mark - 1, 0) }
+    :down => Page { ..page, mark: min(page.mark + 1, 3) }
+    :number(digit) => Page { mark: page.mark, digits: (page.digits + [digit]).first_items(4) }
+    :zero => Page { mark: page.mark, digits: (page.digits + [0]).first_items(4) }
+    :backspace => Page { ..page, digits: page.digits[..max(page.digits.size - 1, 0)] }
+    :enter if number is some(0 | 3001..=9999) => Page {
+      mark: page.mark,
+      notice: "Deals are numbered from 1 to 3000.",
+    }
+    :enter | :escape | :n => none
+    :initial(_) | :undo | :restart | :tab | :left | :right => page
+  }
+
+  if key != :enter or @page is not none { return }
+  if number is some(deal) { @open(is_deal: true, deal) } else { @open_first_unwon(page.mark) }
+}
+
+pub fn Model.seen_page(self) -> SeenPage? {
+  page = try @page
+  SeenPage {
+    lines: List.filled_by(
+      4,
+      line => (line_names[line], @badges_on(line, true), @badges_on(line, false)),
+    ),
+    marked_lines: [page.mark],
+    typed: page.digits.map(digit => "{digit}").join(""),
+    notice: page.notice,
+  }
+}
+
 fn Model.message_after(self, key: Key) -> Text {
   is_forward = @place.is_forward
   match key {
@@ -112,8 +167,10 @@ fn Model.message_after(self, key: Key) -> Text {
     :initial(_) if not @table().has(none) => "There's no room on the table for another card."
     :initial(child) if child >= @rows().size => "{names[child]} has no coats."
     :initial(child) => "{names[child]} can't have fewer coats than {names[child + 1]}."
-    :undo => @turns().last()?.account(is_down: not is_forward) else "There's nothing to undo."
+    :undo | :backspace =>
+      @turns().last()?.account(is_down: not is_forward) else "There's nothing to undo."
     :enter if not @is_won() => @message
+    :n | :up | :down | :escape | :zero => @message
     :restart | :tab | :left | :right | :enter => ""
   }
 }
@@ -210,7 +267,7 @@ pub fn Model.seen(self) -> Seen {
 
   Seen {
     title: if @place.is_deal {
-      "Deal {@place.number}, {["Easy", "Middling", "Hard"][@place.line() - 1]}"
+      "Deal {@place.number}, {line_names[@place.line()]}"
     } else {
       "{@place.number}. {@puzzle.title}"
     },
@@ -298,5 +355,11 @@ pub fn Key.typed(self) -> Text {
     :left => "\x1b[D"
     :right => "\x1b[C"
     :enter => "\r"
+    :n => "n"
+    :up => "\x1b[A"
+    :down => "\x1b[B"
+    :escape => "\x1b"
+    :zero => "0"
+    :backspace => "\x7f"
   }
 }

@@ -5,7 +5,7 @@ import server/scenarios {
 }
 import ./main
 import ./model { Key, Model, Place }
-import ./screens { read_message, read_screen }
+import ./screens { read_message, read_page, read_screen }
 
 const file = "/home/pat/.local/state/hand-me-down/badges.json"
 const right = "\x1b[C"
@@ -252,7 +252,7 @@ fn keys_for(moves: [Move], edit model: Model) -> Text {
       key: Key = match move {
         :press(key) => key
         :turn_around => :tab
-        :play_out(_) if legal.is_empty() => :enter
+        :play_out(_) if legal.is_empty() or model.page is not none => :enter
         :play_out(choice) => legal[choice % legal.size]
       }
 
@@ -273,7 +273,11 @@ test "each game begins with just the badges won before it" (visits: Visits) with
       edit window = windows[Int(visit.is_second)]
       edit model = models[Int(visit.is_second)]
       frame = window.press(keys_for(visit.moves, edit model))
-      expect read_screen(frame) == model.seen() and read_message(frame) == model.message
+      expect read_page(frame) == model.seen_page()
+      if model.page is none {
+        expect read_screen(frame) == model.seen() and read_message(frame) == model.message
+      }
+
       won.add_all(model.won)
       if visit.ending is some(ending) {
         window.end(ending)

@@ -41,6 +41,31 @@ pub fn read_screen(frame: Frame) -> Seen {
   }
 }
 
+// The page that n opens. Each line has its name, and how many are won forward and backward.
+pub data SeenPage {
+  lines: List<(Text, Int, Int)>,
+  marked_lines: List<Int>,
+  typed: Text,
+  notice: Text,
+}
+
+// Returns none if the page isn't open.
+pub fn read_page(frame: Frame) -> SeenPage? {
+  inside = cells_of(frame).map(line => text_of(line[7..73]))
+  top = try inside.find_where(line => line.contains("What to play"))
+  var lines = List<(Text, Int, Int)>(), marked_lines = List<Int>()
+  for at, line in inside[top + 1..top + 5] {
+    if line.starts_with("▸") { marked_lines.push(at) }
+    words = line.trim_prefix("▸").words().list()
+    [.., forward, "won", "forward", backward, "won", "backward"] =
+      words else panic("{line} isn't a line of the page")
+    lines.push((words[..words.size - 6].join(" "), try forward.to_int(), try backward.to_int()))
+  }
+
+  typed = try inside[top + 6].cut(':').1
+  SeenPage { lines, marked_lines, typed: typed.trim(), notice: inside[top + 7] }
+}
+
 // Returns the line that says what came of the last key.
 pub fn read_message(frame: Frame) -> Text { frame.text().lines()[20].trim() }
 

@@ -1,7 +1,10 @@
 // What each key does, and where on the terminal the game is drawn.
 import extra/term_ui as ui
-import extra/tui { Frame }
+import extra/tui { Frame, Style }
 import ./app { App }
+import ./catalog
+import ./chooser { Chooser, Digit }
+import ./deals
 import ./family
 import ./round { Direction }
 import ./stage
@@ -33,6 +36,7 @@ pub fn show(edit app: App) {
       if app.flight is not none and ui.every("flight", flight_tick) { app.advance_flight() }
       ui.canvas((edit frame) => draw_centered(edit frame, stage.draw(app)))
       if app.is_showing_rules { rules_dialog(edit app) }
+      if app.chooser is not none { chooser_dialog(edit app) }
     }
   })
 
@@ -41,7 +45,7 @@ pub fn show(edit app: App) {
 
 fn handle_keys(edit app: App) {
   for coat in 1..=9 {
-    if ui.is_pressed(:char(Char(u8('0' + coat)))) { app.hand_out(coat) }
+    if is_digit_pressed(coat) { app.hand_out(coat) }
   }
 
   for child in 0..family.usual_size {
@@ -53,10 +57,13 @@ fn handle_keys(edit app: App) {
   if is_letter_pressed('r') { app.restart() }
   if is_letter_pressed('h') { app.ask_for_hint() }
   if ui.is_pressed(:char('?')) { app.open_rules() }
+  if is_letter_pressed('n') { app.open_chooser() }
   if ui.is_pressed(:right) { app.change_puzzle(1) }
   if ui.is_pressed(:left) { app.change_puzzle(-1) }
   if app.round.is_solved() and ui.is_pressed(:enter) { app.change_puzzle(1) }
 }
+
+fn is_digit_pressed(digit: Digit) -> Bool { ui.is_pressed(:char(Char(u8('0' + digit)))) }
 
 // Either case will do, since Caps Lock may be on.
 fn is_letter_pressed(letter: Char, help: Str = "") -> Bool {
@@ -81,6 +88,49 @@ fn rules_dialog(edit app: App) {
 
     if is_letter_pressed('q', help: "quit") { ui.quit() }
   })
+}
+
+fn chooser_dialog(edit app: App) {
+  ui.dialog("chooser", "What to play", width: :fixed(68), () => {
+    if app.chooser is some(page) { show_choices(app, page) }
+    app.edit_chooser((edit page) => handle_chooser_keys(edit page))
+    ui.key_help()
+    if ui.is_pressed(:enter, help: "play") { app.choose() }
+    if ui.is_pressed(:escape, help: "back to the game") or is_letter_pressed('n') {
+      app.close_chooser()
+    }
+
+    if is_letter_pressed('q', help: "quit") { ui.quit() }
+  })
+}
+
+fn show_choices(app: App, page: Chooser) {
+  for line, group in catalog.groups {
+    is_marked = line == page.mark
+    forward = "{app.count_solved(group, :forward)}".pad_start(4)
+    backward = "{app.count_solved(group, :backward)}".pad_start(4)
+    ui.label(
+      "{if is_marked { "▸" } else { " " }} {group.title().pad_end(20)} {forward} won forward   {backward} won backward",
+      style: Style { bold: is_marked },
+    )
+  }
+
+  ui.label("")
+  ui.label("Choose with ↑ and ↓, or type a deal's number: {page.typed}")
+  ui.label(
+    if page.was_refused { "Deals are numbered from 1 to {deals.count}." } else { "" },
+    style: Style { color: :yellow },
+  )
+}
+
+fn handle_chooser_keys(edit page: Chooser) {
+  if ui.is_pressed(:up) { page.move_up() }
+  if ui.is_pressed(:down) { page.move_down() }
+  for digit in 0..=9 {
+    if is_digit_pressed(digit) { page.type_digit(digit) }
+  }
+
+  if is_backspace_pressed() { page.erase_digit() }
 }
 
 // While the window is shrinking, the frame can be smaller than the game for a pass.

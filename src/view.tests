@@ -7,11 +7,13 @@ import ./orders { every_order }
 import ./puzzles
 import ./screens {
   Seen, SeenRow, read_cards_played, read_lines_with_coat, read_message, read_numbers_on_table,
-  read_rows, read_screen,
+  read_page, read_rows, read_screen, SeenPage,
 }
 
 const left = "\x1b[D"
 const right = "\x1b[C"
+const up = "\x1b[A"
+const down = "\x1b[B"
 
 type Game { app: App = App.new(), session: ui.Session = ui.Session.new((80, 24)) }
 
@@ -24,7 +26,7 @@ fn Game.screen(edit self) -> Text { @frame().text() }
 
 // Returns the text on the screen after these keys, once the coats have stopped moving.
 fn Game.press(edit self, keys: Str) -> Text {
-  @session.send_keys(keys)
+  @session.send_keys(keys, uses_alt: false)
   loop {
     screen = @screen()
     wait = @session.next_timeout() else return screen
@@ -88,6 +90,7 @@ test "every letter does the same in either case, wherever it's pressed" {
     ((80, 24), "63"),
     ((80, 24), left + "\td"),
     ((80, 24), "6?"),
+    ((80, 24), "6n4"),
     ((60, 20), ""),
   )
   letter = "{Char(u8('a' + each(0..26)))}"
@@ -242,15 +245,15 @@ test "? shows all of the rules, and the game waits until they're closed" {
 
 test "reading the rules changes nothing, whichever key is pressed meanwhile" {
   played = "63\r5\ta"
-  stray = each("a", "b", "u", "\x7f", "r", "h", "\t", left, right)
+  stray = each("a", "b", "u", "\x7f", "r", "h", "n", "\t", left, right)
   expect screen_after("{played}?{stray}?") == screen_after(played)
   expect screen_after("{played}?{stray}?\t") == screen_after("{played}\t")
 }
 
-test "q quits from the game, the rules and a small window" {
+test "q quits from the game, the rules, the page of deals and a small window" {
   var game = Game {}
   game.session.resize(each((80, 24), (60, 20), (10, 2), (0, 0)))
-  _ = game.press(each("q", "?q", "Q", "?Q"))
+  _ = game.press(each("q", "?q", "nq", "Q", "?Q", "n1Q"))
   expect game.session.has_quit()
 }
 
@@ -314,8 +317,12 @@ fn Pair.at_puzzle(index: Size) -> Pair {
 
 fn Pair.at_deal(number: deals.Number) -> Pair {
   var pair = Pair {}
-  pair.game.app.open_deal(number)
-  pair.model.open(is_deal: true, number)
+  pair.press(:n)
+  for digit in "{number}".bytes {
+    pair.press(if digit == '0' { :zero } else { :number(digit - '0') })
+  }
+
+  pair.press(:enter)
   pair
 }
 
@@ -326,8 +333,10 @@ fn Pair.press(edit self, key: Key) {
   after = @model.seen()
   @game.session.send_keys(key.typed())
   first = @game.frame()
+  expect read_page(first) == @model.seen_page()
+  if @model.page is not none { return }
 
-  is_step = (key is :number(_) | :initial(_) | :undo) and after != before
+  is_step = (key is :number(_) | :initial(_) | :undo | :backspace) and after != before
   expect (@game.app.flight is not none) == is_step
   if is_step {
     last = @game.land()
@@ -403,7 +412,8 @@ fn Pair.follow_hints(edit self) {
 }
 
 // Most keys are refused, so some actions choose among those that aren't.
-type Action = press(Key) | step(u8) | step_to_the_end(u8) | follow_hints
+type Action = press(Key) | visit_page(PageKeys) | step(u8) | step_to_the_end(u8) | follow_hints
+type PageKeys = List<Key> where it.size <= 8
 type Actions = List<Action> where it.size <= 12
 type PuzzleIndex = Int where 0 <= it < puzzles.all.size
 
@@ -420,8 +430,10 @@ test "the whole screen agrees with the model in any play of deals" (
 
 fn check_play(take pair: Pair, actions: Actions) {
   for action in actions {
+    if pair.model.page is not none and action is not :press(_) { pair.press(:escape) }
     match action {
       :press(key) => pair.press(key)
+      :visit_page(keys) => for key in [Key.n] + keys + [:enter] { pair.press(key) }
       :step(choice) | :step_to_the_end(choice) => while pair.model.legal_keys() is [_, ..] {
         keys = pair.model.legal_keys()
         pair.press(keys[choice % keys.size])
@@ -521,12 +533,138 @@ test "a won deal offers the next, even once the twelve are all won" {
   var pair = Pair.at_deal(2)
   pair.follow_hints()
   var game = Game { app: App.new(Set.of(badges_up_to(puzzles.all.size))) }
-  game.app.open_deal(2)
-  _ = game.press(pair.game.app.round.steps.map(step => "{step.coat}").join(""))
+  _ = game.press("n2\r" + pair.game.app.round.steps.map(step => "{step.coat}").join(""))
   expect read_screen(game.frame()) == pair.model.seen()
 }
 
 // The badges for both directions, of this many from the start of the catalog.
 fn badges_up_to(count: Size) -> List<Badge> {
   Direction.all.flat_map(direction => List.filled_by(count, index => (index, direction)))
+}
+
+fn page_after(keys: Str) -> SeenPage? {
+  var game = Game {}
+  _ = game.press(keys)
+  read_page(game.frame())
+}
+
+fn coats_hung(seen: Seen) -> Int { seen.rows.sum(row => row.coats.size) }
+
+test "n opens a page, from which Easy begins at deal 1" {
+  expect page_after("n") == SeenPage {
+    lines: [("The twelve puzzles", 0, 0), ("Easy", 0, 0), ("Middling", 0, 0), ("Hard", 0, 0)],
+    marked_lines: [0],
+    typed: "",
+    notice: "",
+  }
+
+  keys = "n{up}{down}\r"
+  seen = seen_after(keys)
+  expect seen.title == "Deal 1, Easy" and seen.table_title == "Cards to hand out"
+  expect coats_hung(seen) == 3 and seen.table.size == 4 and seen.badges == "○".repeat(10)
+  expect seen_after(keys + left).title == "Deal 1000, Easy"
+  expect screen_after(keys + left + right) == screen_after(keys)
+}
+
+test "deal 1417's story gives the odds that trying every order finds" {
+  var game = Game {}
+  story = game.press("n1417\r").lines()[1].trim()
+  seen = read_screen(game.frame())
+  expect seen.title == "Deal 1417, Middling" and coats_hung(seen) == 4 and seen.table.size == 5
+
+  orders = every_order(seen.table.filter_map(card => card))
+  var wins = 0
+  for order in orders {
+    screen = game.press("r" + order.map(coat => "{coat}").join(""))
+    if screen.contains("Just like the picture!") { wins += 1 }
+  }
+
+  expect story == "Orders that make the picture: {wins} of {orders.size}."
+  expect 0 < wins * 20 <= orders.size
+}
+
+test "the page leaves the round alone, and so does playing something else" {
+  var game = Game {}
+  expect game.press("6n3\x7fur\t{right}\x1b") == screen_after("6")
+  _ = game.press("N3000\r")
+  _ = game.press("{game.app.round.puzzle.cards[0]}")
+  with_one_card = read_screen(game.frame())
+  expect with_one_card.title == "Deal 3000, Hard"
+    and with_one_card.table.count(card => card is none) == 1
+
+  _ = game.press("n")
+  expect read_page(game.frame())?.marked_lines == [3]
+  _ = game.press(up.repeat(3) + "\r")
+  expect read_screen(game.frame()) == seen_after("6")
+  _ = game.press("n3000\r")
+  expect read_screen(game.frame()) == with_one_card
+}
+
+test "a number that isn't a deal's is cleared, and a fifth digit is ignored" {
+  for keys in ["n0\r", "n0\r3001\r"] {
+    page = page_after(keys) else panic("the page closed")
+    expect page.typed == "" and page.notice == "Deals are numbered from 1 to 3000."
+  }
+
+  expect page_after("n0\r00175")?.typed == "0017"
+  seen = seen_after("n0\r3001\r00175\r")
+  expect seen.title == "Deal 17, Easy"
+    and seen.badges.char_count() == 10
+    and seen.highlighted_badges == [6]
+}
+
+test "Backspace erases a digit, and the page opens with nothing typed" {
+  expect page_after("n141" + each("\x7f", "\x08"))?.typed == "14"
+  expect page_after("n\x7f1\x7f\x7f") == page_after("n")
+  expect page_after("n0\r{down}12{each("n", "\x1b")}n") == page_after("n")
+}
+
+test "the mark stops at either end, and a typed number comes before it" {
+  expect page_after("n" + down.repeat(4))?.marked_lines == [3]
+  expect page_after("n" + down.repeat(4) + up)?.marked_lines == [2]
+  expect seen_after("n5{down}{down}\r").title == "Deal 5, Easy"
+}
+
+test "no other key does anything on the page" {
+  before = each("6", "63", "\tb")
+  page_down = "\x1b[6~"
+  stray = each("a", "u", "r", "h", "?", " ", "-", "\t", "\x1b[Z", left, right, page_down)
+  expect screen_after("{before}n4{stray}") == screen_after("{before}n4")
+  expect screen_after("{before}n4{stray}n") == screen_after(before)
+}
+
+test "the Enter that opens a won round doesn't also go on from it" {
+  var pair = Pair.at_deal(2)
+  pair.follow_hints()
+  for key in [Key.n, :number(2), :enter] { pair.press(key) }
+  expect read_screen(pair.game.frame()).title == "Deal 2, Easy"
+}
+
+test "a line opens at its first with no badge in my direction, or else at its first" {
+  // The twelve and Easy are all won, and Middling is up to 1002. Deal 1003 is won only backward.
+  badges = badges_up_to(puzzles.all.size + 1002) + [(catalog.index_of_deal(1003), :backward)]
+  var game = Game { app: App.new(Set.of(badges)) }
+  (keys, title) = each(
+    ("{right}n", "1. First frost"),
+    ("n{down}", "Deal 1, Easy"),
+    ("n{down}{down}", "Deal 1003, Middling"),
+    ("\tn{down}{down}", "Deal 1004, Middling"),
+  )
+  _ = game.press(keys + "\r")
+  seen = read_screen(game.frame())
+  expect seen.title == title and (seen.table_title == "Cards taken back") == keys.starts_with("\t")
+}
+
+test "a small window takes no keys for the page, which is there when there's room again" {
+  var game = Game {}
+  _ = game.press("n14")
+  game.session.resize((79, 24))
+  expect game.press("17\rn").contains("at least 80 by 24")
+  game.session.resize((80, 24))
+  expect game.press("") == screen_after("n14")
+}
+
+test "a key that's pressed just after Esc closes the page isn't lost" {
+  key = each("6", "\t", "n", left, right)
+  expect screen_after("n\x1b{key}") == screen_after(key)
 }

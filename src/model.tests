@@ -321,11 +321,11 @@ fn Model.status(self) -> Text {
     cheer = if @place.is_forward { "Just like the picture!" } else { "Just as it began!" }
     if @place.is_deal { return "{cheer} Press Enter for the next deal." }
     if @badges_on(0, true) + @badges_on(0, false) == 2 * puzzle_count {
-      return "{cheer} That's every puzzle, both ways. Everyone is warm."
+      return "{cheer} That's every puzzle, both ways. Everyone is warm. Try n."
     }
 
     if @badges_on(0, @place.is_forward) == puzzle_count {
-      return "{cheer} That's all of them. Press Tab to try the other way."
+      return "{cheer} That's all of them. Tab for the other way, n for deals."
     }
 
     return "{cheer} Press Enter for the next puzzle."

@@ -192,8 +192,8 @@ fn status(app: App) -> Run {
 
 table what_is_next(group: Group, solved_all_this_way: Bool, solved_all_both_ways: Bool) -> Str {
   :level(_) | _     | _    => "Press Enter for the next deal."
-  :twelve   | _     | true => "That's every puzzle, both ways. Everyone is warm."
-  :twelve   | true  | _    => "That's all of them. Press Tab to try the other way."
+  :twelve   | _     | true => "That's every puzzle, both ways. Everyone is warm. Try n."
+  :twelve   | true  | _    => "That's all of them. Tab for the other way, n for deals."
   :twelve   | false | _    => "Press Enter for the next puzzle."
 }
 
@@ -204,6 +204,7 @@ fn draw_key_help(edit frame: Frame, direction: Direction) {
     ("r", "restart"),
     ("h", "hint"),
     ("←→", "puzzle"),
+    ("n", "deals"),
     ("?", "rules"),
     ("q", "quit"),
   ]

@@ -17,6 +17,8 @@ const rules = """
   A new coat goes to Ada, the eldest. It displaces the smallest larger coat in her row, which passes to Ben in the same way, and so on down the family. A coat with no larger one to displace joins the end of the row, and that turn is penciled on the doorframe.
 
   Tab turns the puzzle around, so that you unpick the picture. Choose a child who has more coats than the next one. Their last coat goes up a row and displaces the largest smaller coat, and so on until Ada gives one back. Try to leave the closet as it began.
+
+  In the game, n offers {deals.count} numbered deals, from Easy to Hard. A number gives everyone the same deal.
   """
 
 // This runs again after every key or timer, so it changes the state only inside a handler.

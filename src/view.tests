@@ -668,3 +668,21 @@ test "a key that's pressed just after Esc closes the page isn't lost" {
   key = each("6", "\t", "n", left, right)
   expect screen_after("n\x1b{key}") == screen_after(key)
 }
+
+test "the line of keys and the rules page tell of n" {
+  expect screen_after("").lines()[23].ends_with("  n deals  ? rules  q quit")
+  expect screen_after("?").contains("In the game, n offers 3000 numbered deals")
+  expect screen_after("?").contains("enter back to the game")
+}
+
+test "winning the last of the twelve points to n, and deals don't count toward it" {
+  all_twelve = badges_up_to(puzzles.all.size)
+  (badges, next) = each(
+    (copy all_twelve[1..12], "That's all of them. Tab for the other way, n for deals."),
+    (copy all_twelve[1..], "That's every puzzle, both ways. Everyone is warm. Try n."),
+    (badges_up_to(40).filter(badge => badge.0 > 1), "Press Enter for the next puzzle."),
+  )
+  var game = Game { app: App.new(Set.of(badges)) }
+  _ = game.press("63")
+  expect read_screen(game.frame()).status == "Just like the picture! {next}"
+}

@@ -3,12 +3,14 @@ import extra/tui { Frame }
 import server/scenarios {
   HostProcess, power_loss, read_file, set_disk_fault, start_command, wait, write_file,
 }
+import ./closet { Coat }
 import ./main
 import ./model { Key, Model, Place }
 import ./screens { read_message, read_page, read_screen }
 
 const file = "/home/pat/.local/state/hand-me-down/badges.json"
 const right = "\x1b[C"
+const down = "\x1b[B"
 
 fn at_home(scene: fn()) {
   scenarios.run(main.main, autostart: false, settings: ["HOME=/home/pat"], scene)
@@ -193,6 +195,114 @@ test "a save that's under way is finished when the terminal closes" with scenari
   })
 }
 
+// Does as the hints say until there are no more, and returns the screen from after the last step.
+fn Window.follow_hints(edit self) -> Frame {
+  var frame = @press("")
+  while not frame.text().contains("Just ") {
+    message = read_message(@press("h"))
+    hint = message.cut_text("hand out the ").1 else message.cut_text("take back ").1
+    frame = @press((hint else panic("there's no hint")).first_bytes(1))
+  }
+
+  frame
+}
+
+// How many are won forward and backward, on each line of the page that n opens.
+fn counts(frame: Frame) -> List<(Int, Int)> {
+  page = read_page(frame) else panic("the page isn't open")
+  page.lines.map(((_, forward, backward)) => (forward, backward))
+}
+
+test "a deal's badge outlasts a quit, and isn't the puzzle's of that number" with scenarios {
+  at_home(() => {
+    var window = Window.open()
+    _ = window.press("n2\r")
+    expect heading(window.follow_hints()) == ("Deal 2, Easy", "○◐○○○○○○○○")
+    expect heading(window.press("\r")).0 == "Deal 3, Easy"
+    window.quit()
+
+    window = Window.open()
+    expect heading(window.press("")) == ("1. First frost", "○○○○○○○○○○○○")
+    expect counts(window.press("n")) == [(0, 0), (1, 0), (0, 0), (0, 0)]
+    expect heading(window.press(down + "\r")) == ("Deal 1, Easy", "○◐○○○○○○○○")
+    window.quit()
+  })
+}
+
+test "a deal is the same with other badges, on another day and by another way" with scenarios {
+  at_home(() => {
+    first = play("n1417\r")
+    _ = play("63")
+    wait(24h)
+    expect heading(first).0 == "Deal 1417, Middling"
+    expect play("n1416\r" + right).text() == first.text()
+  })
+}
+
+test "two games add a puzzle and a deal to what was saved before there were deals" with scenarios {
+  at_home(() => {
+    write_file(file, `{"wins":[{"puzzle":1,"direction":"forward"}]}`)
+    var windows = [Window.open(), Window.open()]
+    for edit window in windows {
+      opened = window.press("")
+      expect heading(opened).0 == "2. Room on the rail" and read_message(opened) == ""
+    }
+
+    _ = windows[0].press("582")
+    seen = read_screen(windows[1].press("\tn{down.repeat(3)}\r"))
+    expect seen.title == "Deal 2001, Hard" and seen.table_title == "Cards taken back"
+    _ = windows[1].follow_hints()
+    for window in windows { window.end(:killed) }
+
+    expect heading(play("")) == ("3. Cleo's turn", "◐◐○○○○○○○○○○")
+    expect counts(play("n")) == [(2, 0), (0, 0), (0, 0), (0, 1)]
+  })
+}
+
+test "the last badge of all is saved with the others" with scenarios {
+  at_home(() => {
+    var wins = List<Text>(), deal_wins = List<Text>()
+    for direction in ["forward", "backward"] {
+      for number in 1..=12 {
+        wins.push("\{\"puzzle\":{number},\"direction\":\"{direction}\"}")
+      }
+
+      for number in 1..=3000 {
+        deal_wins.push("\{\"deal\":{number},\"direction\":\"{direction}\"}")
+      }
+    }
+
+    _ = deal_wins.pop()
+    write_file(file, "\{\"wins\":[{wins.join(",")}],\"deal_wins\":[{deal_wins.join(",")}]}")
+    var window = Window.open()
+    opened = window.press("")
+    expect heading(opened) == ("1. First frost", "●".repeat(12)) and read_message(opened) == ""
+    seen = read_screen(window.press("\tn{down.repeat(3)}\r"))
+    expect seen.title == "Deal 3000, Hard" and seen.table_title == "Cards taken back"
+    expect not window.follow_hints().text().contains("wasn't saved")
+    expect heading(window.press("\r")).0 == "Deal 2001, Hard"
+    window.quit()
+    expect counts(play("n")) == [(12, 12), (1000, 1000), (1000, 1000), (1000, 1000)]
+  })
+}
+
+test "a deal's badge that can't be saved is reported, and can be won again" with scenarios {
+  at_home(() => {
+    var window = Window.open()
+    _ = window.press("n2\r")
+    set_disk_fault(:full)
+    won = window.follow_hints()
+    expect read_message(won).ends_with(". This badge wasn't saved.")
+    expect heading(won).1 == "○◐○○○○○○○○" and counts(play("n"))[1] == (0, 0)
+
+    set_disk_fault(:ok)
+    _ = window.press("u")
+    expect not window.follow_hints().text().contains("wasn't saved")
+    window.quit()
+    expect counts(play("n"))[1] == (1, 0)
+  })
+}
+
 type Ending = quit | ctrl_c | closed_terminal | terminated | killed
 
 fn Window.end(self, ending: Ending) {
@@ -239,7 +349,7 @@ test "whatever fails while two games save, no badge is lost or made up" with sce
 
 // A player makes some moves in one of two windows, and may then end that game and start another.
 data Visit { is_second: Bool, moves: Moves, ending: Ending? }
-type Move = press(Key) | turn_around | play_out(u8)
+type Move = press(Key) | turn_around | open_deal(Coat) | play_out(u8)
 type Moves = List<Move> where it.size <= 4
 type Visits = List<Visit> where it.size <= 4
 
@@ -247,11 +357,19 @@ type Visits = List<Visit> where it.size <= 4
 fn keys_for(moves: [Move], edit model: Model) -> Text {
   var keys = ""
   for move in moves {
+    if move is :open_deal(number) {
+      for key in [Key.n, :number(number)] {
+        model.press(key)
+        keys.add(key.typed())
+      }
+    }
+
     loop {
       legal = model.legal_keys()
       key: Key = match move {
         :press(key) => key
         :turn_around => :tab
+        :open_deal(_) => :enter
         :play_out(_) if legal.is_empty() or model.page is not none => :enter
         :play_out(choice) => legal[choice % legal.size]
       }

@@ -461,7 +461,16 @@ test "each child's key says what came of it, in every puzzle" {
 
 // Largest first makes the largest family, and smallest first makes the longest row.
 test "the whole screen agrees with the model in each puzzle's extremes, and as they're undone" {
-  var pair = Pair.at_puzzle(each(0..puzzles.all.size)), steps = 0
+  check_extreme(Pair.at_puzzle(each(0..puzzles.all.size)))
+}
+
+// These reach a family of eight, a row of ten, and a picture of four rows that's five wide.
+test "the whole screen agrees with the model in the largest deals' extremes" {
+  check_extreme(Pair.at_deal(each(2004, 2031, 3000)))
+}
+
+fn check_extreme(take pair: Pair) {
+  var steps = 0
   if each(false, true) { pair.press(:tab) }
   is_largest_first = each(false, true)
   while pair.model.legal_keys() is [_, ..] {

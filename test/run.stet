@@ -66,6 +66,39 @@ fn play_and_kill(home: Path) {
   _ = take child  // This sends SIGKILL.
 }
 
+// Begins with every badge but that of deal 3000 backward, wins it, and then opens every Hard deal.
+fn play_the_largest(home: Path) {
+  var wins = List<Text>(), deal_wins = List<Text>()
+  for direction in ["forward", "backward"] {
+    for number in 1..=12 {
+      wins.push("\{\"puzzle\":{number},\"direction\":\"{direction}\"}")
+    }
+
+    for number in 1..=3000 {
+      deal_wins.push("\{\"deal\":{number},\"direction\":\"{direction}\"}")
+    }
+  }
+
+  last = deal_wins.pop() else panic("there are deals")
+  file: Path = "{home}/.local/state/hand-me-down/badges.json"
+  io.save(file, "\{\"wins\":[{wins.join(",")}],\"deal_wins\":[{deal_wins.join(",")}]}")
+
+  child = start(home)
+  terminal = Exec.stream(child, :input) else panic("it has no terminal")
+  var screen = tui.Pane.new(80, 24, 0)
+  wait_for(terminal, edit screen, "●●●●●●●●●●●●")
+  terminal.add("\tn3000\raacdcba".bytes)
+  wait_for(terminal, edit screen, "Just as it began!")
+  if not io.read_text(file).contains(last) { panic("the last badge wasn't saved") }
+
+  for number in 2001..=3000 {
+    terminal.add("\x1b[C".bytes)
+    wait_for(terminal, edit screen, "Deal {number}, Hard")
+  }
+
+  _ = take child
+}
+
 fn main() {
   io.with_temp_folder(home => {
     play_and_quit(home)
@@ -77,5 +110,7 @@ fn main() {
     wait_for(terminal, edit screen, "◐◑○○○○○○○○○●")
     if not io.exists("{home}/.local/state/hand-me-down/badges.json") { panic("it saved elsewhere") }
     _ = take child
+
+    play_the_largest(home)
   })
 }

@@ -8,7 +8,7 @@ import ./family
 import ./flight { Flight, Way }
 import ./hints
 import ./puzzles
-import ./round { Direction, Round, Step, coats_of }
+import ./round { Direction, Round, Step, a_win_uses_the_whole_spread, coats_of }
 
 // The index of a puzzle or a deal in the catalog, and the direction in which it was won.
 pub type Badge = (Size, Direction)
@@ -63,7 +63,7 @@ pub type App {
 pub fn App.new(take solved: Set<Badge> = Set()) -> App {
   claim every key: Badge { result.has_solved(key.0, key.1) == (old solved).has(key) }
   claim result.round.steps.is_empty() and result.set_aside.is_empty()
-  claim result.round.direction == :forward
+  claim result.puzzle_index < puzzles.all.size and result.round.direction == :forward
   claim every index in 0..result.puzzle_index { result.has_solved(index, :forward) }
   claim if result.has_solved(result.puzzle_index, :forward) {
     result.puzzle_index == 0 and result.has_solved_all(:forward)
@@ -87,7 +87,9 @@ fn new_round(puzzle_index: Size, direction: Direction) -> Round {
   // No badge is given just for looking at a puzzle.
   claim not result.is_solved()
 
-  Round(catalog.puzzle(puzzle_index), direction)
+  round = Round(catalog.puzzle(puzzle_index), direction)
+  proof if round.is_solved() { a_win_uses_the_whole_spread(round) }
+  round
 }
 
 pub fn App.has_solved(self, puzzle_index: Size, direction: Direction) -> Bool {

@@ -7,6 +7,7 @@ pub const size = puzzles.all.size + deals.count
 
 pub fn puzzle(index: Size) -> Puzzle {
   require index < size
+  claim result.cards.size > 0
 
   if deal_at(index) is some(number) { deals.deal(number) } else { puzzles.all[index] }
 }

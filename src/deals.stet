@@ -35,6 +35,8 @@ pub fn level_of(number: Number) -> Level { Level.all[(number - 1) / per_level] }
 
 // Draws coats from the pack until they make a puzzle that fits the level.
 pub fn deal(number: Number) -> Puzzle {
+  claim result.cards.size == level_of(number).cards
+
   level = level_of(number)
   var rng = random.stream(redealt.count(other => other == number), number)
   loop {

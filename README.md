@@ -6,7 +6,7 @@ A coat with no larger one to displace joins the end of the row, and the turn is 
 doorframe. Hand out the cards in any order that makes the closet match the picture.
 
 There are twelve puzzles, and each can also be played backward: start from the picture, and unpick
-it until the closet is as it began.
+it until the closet is as it began. After those there are 3,000 numbered deals, in three levels.
 
 ```
  ▄▄▄▄▄▄▄▄▄▄▄▄▄▄▄▄▄▄▄▄▄                                   ╔═ The picture ═══════╗
@@ -34,7 +34,8 @@ Press 6 and then 3 to win the first puzzle. To win it backward, press Tab, b and
 | u or Backspace | Undoes a step |
 | r | Restarts the puzzle |
 | h | Gives a hint, or says that there's no way from here |
-| ← → | Changes puzzle. Enter also goes on from one that's solved |
+| ← → | Changes puzzle, or deal within its level. Enter also goes on from one that's solved |
+| n | Opens the page for choosing a deal, or going back to the twelve puzzles |
 | ? | Shows the rules |
 | q | Quits |
 
@@ -42,16 +43,31 @@ Capital letters do the same as small ones.
 
 The badges at the top right show which puzzles you've solved: ◐ forward, ◑ backward and ● both.
 
+## Deals
+Press n, and then either mark a line with ↑ and ↓ or type a deal's number. Enter opens that deal, or
+the line's first that you haven't won in your direction. Esc or n closes the page, which also counts
+your wins.
+
+| Level | Deals | Coats already hung | Cards | Orders that win, at most |
+|-|-|-|-|-|
+| Easy | 1 to 1000 | 3 | 4 | 1 in 8 |
+| Middling | 1001 to 2000 | 4 | 5 | 1 in 20 |
+| Hard | 2001 to 3000 | 4 | 7 | 1 in 100 |
+
+Orders that only swap equal cards count as one. A deal plays just as a puzzle does, and earns badges
+of its own. Its number gives everyone the same deal, so you can tell a friend to try 1417.
+
 ## Your badges
 Each badge is saved as you win it, in `~/.local/state/hand-me-down/badges.json`. If XDG_STATE_HOME
 is set to a full path, it takes the place of `~/.local/state`. Rounds aren't saved, and the game
-opens at the first puzzle that you haven't won forward.
+opens at the first of the twelve puzzles that you haven't won forward.
 
 To start afresh, quit the game and delete that file. If the game says that it couldn't be read, no
-badge is saved until you mend or delete it.
+badge is saved until you mend or delete it. A version from before there were deals says that too once
+a deal has been won, and leaves the file alone.
 
 ## What's proved
-These hold for any closet and any cards, and not just for the twelve puzzles.
+These hold for any closet and any cards, so for the deals as well as the twelve puzzles.
 - An arriving coat displaces exactly the smallest larger coat in the row, or joins the end if there
   is none, and what it displaces arrives at the next child.
 - Every row stays in size order, and no step in either direction loses a coat or makes one up.
@@ -68,9 +84,11 @@ These hold for any closet and any cards, and not just for the twelve puzzles.
 - A hinted step can be taken, and following the hints from there wins. The hint says that there's no
   way only if no steps win without an undo. Its search always ends.
 
-These hold for the game with its twelve puzzles, whatever the player has done.
+These hold for the game with its puzzles and deals, whatever the player has done. A deal counts as a
+puzzle here.
 - A game begins with exactly the badges that were loaded, or with none if loading failed. It opens
-  going forward, at the first puzzle with no forward badge, or at puzzle 1 if they all have one.
+  going forward, at the first of the twelve with no forward badge, or at puzzle 1 if they all have
+  one.
 - A won round has the badge for its own puzzle and direction. During play, no badge is gained in any
   other way, and none is lost. No round begins won.
 - The game only ever asks to save a badge that the player has.
@@ -79,19 +97,29 @@ These hold for the game with its twelve puzzles, whatever the player has done.
   refuse contents that can't be understood. Getting them to and from the disk is only tested.
 - A round that's left comes back as it stood, under its own puzzle and direction. Only a step, an
   undo or a restart changes a round, and then only the one that's being played.
+- Going to the next or the previous stays among the twelve or in the level, and goes round at its
+  ends. Opening the twelve or a level finds its first with no badge in the present direction, or its
+  first if they all have one. Choosing keeps the direction. Which line or number the page has chosen
+  is only tested.
 - A step that the rules allow is taken, and any other leaves the round as it was.
 - The game's own code, drawing included, never panics on an index, a sum or a contract.
 
 The proofs stop at the game's state. No key can lose a badge, but they don't say which key does
 what, so they'd allow one that restarted a round by mistake. Nor do they say what's drawn. They
 cover the choice of hint, but not the wording that names its card or child, or how long it stays up.
-They don't rule out a panic inside a library, or that the hint's search runs out of stack, though it
-goes only one call deeper for each card.
+They don't rule out a panic inside a library, or that the search for a hint or a deal runs out of
+stack, though each goes only one call deeper for each card. They assume that the search for a deal
+ends, which is tested for every number.
 
 ## What's only tested
+- All 3,000 deals, each with every order of its cards: that it has its level's coats and odds, that
+  its story is true, that its picture is at most four rows of five, that neither smallest first nor
+  largest first wins, and that it can be lost backward. No two are the same, and a hash of them all
+  fails the tests if any changes.
 - The keys and the screen. After each key, the tests read back the coats, picture, cards, pencil
-  marks, ticks, badges, message and status line, and compare them with a plain model of the game.
-  They do so in generated play, and for every closet that each puzzle can reach in either direction.
+  marks, ticks, badges, message and status line, or the page that n opens, and compare them with a
+  plain model of the game. They do so in generated play of puzzles and deals, and for every closet
+  that each of the twelve, and one deal of each level, can reach in either direction.
 - That a moving coat begins and ends at the right card and hook, in those same games. Its path in
   between and the rules page are tested by examples.
 - That each size of coat has its own color, and a number that stands out from it, on a terminal with
@@ -101,6 +129,7 @@ goes only one call deeper for each card.
 - That every letter does the same in either case.
 - That a win is saved before it's shown, and is there at the next start however the game ended, with
   two games open at once. Kills, power cuts and disk faults during their saves are simulated.
+- That the file has room for every badge, and that one from before there were deals still loads.
 - That play goes on, with a message, if the file is damaged or the disk is full or has hung.
 - That the terminal is put back after a quit or SIGTERM.
 

@@ -1,7 +1,10 @@
 # Notes
 
 ## Open questions
-None.
+- What should y do with a step that can't be taken any more, as when the card that I slipped in was
+  one that I'd undone? The ticket doesn't say. For now, y says why and forgets that one step, so that
+  it can't hold up those behind it. It could instead go straight on to the next, or going backward,
+  keep the step until that child can give a coat back.
 
 ## Rules that must always hold
 1. A coat that arrives displaces exactly the smallest larger coat in that row, or joins the end if
@@ -18,6 +21,9 @@ None.
     version.
 11. Every deal can be won both ways, and is as hard as its level says.
 12. Every rule that holds for the twelve puzzles and their badges holds for deals too.
+13. Undoing some steps, and then at once redoing as many, gives back the closet, the table and the
+    pencil marks exactly.
+14. A step that I undid in one round is never redone in another.
 
 ## Other rules
 - A spread is a fixed handful of cards, each handed out once, in any order.
@@ -29,7 +35,14 @@ None.
 - Going backward, a child can give a coat back only while they have more than the next child, and
   there are as many steps as the puzzle has cards. A coat that isn't in the spread can come back
   too, and then the round can't be won without an undo.
-- Leaving a puzzle or changing direction keeps the round as it stood.
+- Leaving a puzzle or changing direction keeps the round as it stood, with its undone steps.
+  Restarting a round forgets them, and they aren't saved.
+- y takes again the step that I undid most recently: the same card going forward, and the same child
+  going backward. It works on the closet as it is by then, and is like any other step, so it can win
+  a badge and be undone again. With none waiting, it says "There's nothing to redo."
+- Undone steps keep waiting while I take other steps, even the same one by its own key.
+- If the rules refuse a redone step, the closet and the table stay as they are. The message gives the
+  usual reason and "That step is skipped.", and the next y takes the step after it.
 - Only a win earns a badge, and undoing or restarting keeps it.
 - The game writes nowhere but its own folder, and q quits without asking.
 - The game never opens at a deal. If all twelve puzzles have a forward badge, it opens at puzzle 1.

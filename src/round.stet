@@ -1,4 +1,4 @@
-// One attempt at a puzzle: the closet as it stands, and the steps that led to it.
+// One attempt at a puzzle: the closet as it stands, the steps that led to it, and those undone.
 part proofs/round
 
 import ./closet {
@@ -21,6 +21,8 @@ pub type Round {
   pub readonly direction: Direction,
   pub readonly closet: Closet,
   pub readonly steps: List<Step> = [],
+  // The steps that are waiting to be redone, with the most recently undone last.
+  pub readonly undone: List<Step> = [],
 }
   // The closet always agrees with the steps so far, whatever was undone.
   claim if @direction == :forward { is_handed_out(@puzzle.start.rows, @steps, @closet.rows) }
@@ -143,6 +145,7 @@ pub fn Round.undo(edit self) -> Step? {
   claim if result is not none { not @is_solved() }
 
   step = try @steps.pop()
+  @undone.push(step)
   match @direction {
     :forward => {
       proof handing_out_keeps_tidy(@puzzle.start.rows, @steps)
@@ -160,6 +163,10 @@ pub fn Round.undo(edit self) -> Step? {
   proof if @is_solved() { a_win_uses_the_whole_spread(self) }
   step
 }
+
+// Removes the step that was undone most recently, for the caller to play again. The rules may
+// refuse it, if other steps have been taken since.
+pub fn Round.pop_undone(edit self) -> Step? { @undone.pop() }
 
 // The steps' coats in the order in which they'd be handed out.
 pub spec fn order_of(round: Round) -> [Coat] {

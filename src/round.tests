@@ -29,6 +29,15 @@ test "every order that reaches the picture wins, and no other" {
   expect winners == [[5, 2, 8], [5, 8, 2]]
 }
 
+// Undoes every step, and expects each earlier round again, with the later steps waiting.
+fn check_undoing(edit round: Round, earlier: [Round]) {
+  steps = copy round.steps
+  for at, expected in reverse earlier {
+    expect round.undo() == steps[at]
+    expect round == Round { ..expected, undone: steps[at..].reversed() }
+  }
+}
+
 test "undo goes back through every earlier round" (hung: List<Coat>, order: List<Coat>) {
   var round = round_of(hung, order), earlier = List<Round>()
   for coat in order {
@@ -37,8 +46,16 @@ test "undo goes back through every earlier round" (hung: List<Coat>, order: List
   }
 
   expect round.is_solved()
-  for expected in reverse earlier { expect round.undo() is not none and round == expected }
+  check_undoing(edit round, earlier)
   expect round.undo() is none
+}
+
+test "undone steps wait while others are taken, and the latest comes back first" {
+  var round = round_of([], [5, 8, 2])
+  for coat in [5, 8] { expect round.hand_out(coat) and round.undo()?.coat == coat }
+  expect round.undo() is none and round.hand_out(5)
+  for coat in [8, 5] { expect round.pop_undone()?.coat == coat }
+  expect round.pop_undone() is none and round.closet.rows == [[5]]
 }
 
 test "a row that can't have grown last can't be unpicked" {
@@ -65,7 +82,7 @@ test "unpicking retraces any forward round" (hung: List<Coat>, order: List<Coat>
   }
 
   expect backward.is_solved()
-  for expected in reverse earlier { expect backward.undo() is not none and backward == expected }
+  check_undoing(edit backward, earlier)
 }
 
 // Returns every won round that unpicking can lead to from here.

@@ -1,13 +1,15 @@
 part of round
 
-// Undo puts the whole round back as it was, after a step in either direction.
+// After a step in either direction, undo puts the whole round back as it was, except that the step
+// is waiting to be redone.
 pub fn undo_reverses_a_step(round: Round, coat: Coat, child: Child) -> Bool {
   claim result
 
   var played = copy round
   moved = if round.direction == :forward { played.hand_out(coat) } else { played.unpick(child) }
-  if moved { _ = played.undo() }
-  played == round
+  if not moved { return played == round }
+  step = played.undo() else return false
+  played.pop_undone() == step and played == round
 }
 
 // In either direction, a round is won only with every card of the spread and no other, in an order

@@ -36,9 +36,9 @@ pub type App {
     key.0 < catalog.size and round.puzzle == catalog.puzzle(key.0) and round.direction == key.1
   }
   claim if @flight is some(flight) { not flight.has_landed() }
-  // Only a step, an undo or a restart changes a round, and then only the one that's being played.
+  // Only a step, an undo, a redo or a restart changes a round, and then only the one being played.
   claim every method { keeps_other_rounds(old self, self) }
-  claim every method except [hand_out, unpick, undo, restart] {
+  claim every method except [hand_out, unpick, undo, redo, restart] {
     @round_at(old @puzzle_index, old @round.direction) == old @round
   }
   claim every method except [change_puzzle, choose, open_deal, open_group, turn_around, go_to] {
@@ -197,6 +197,18 @@ pub fn App.undo(edit self) {
 
   @show(flight_of_last_step(@round, if @round.direction == :forward { :up } else { :down }))
   _ = @round.undo()
+}
+
+// A step that's refused is forgotten, or it would hold up those behind it.
+pub fn App.redo(edit self) {
+  step = @round.pop_undone() else {
+    @message = "There's nothing to redo."
+    return
+  }
+
+  turns_left = @round.turns_left()
+  if @round.direction == :forward { @hand_out(step.coat) } else { @unpick(step.child) }
+  if @round.turns_left() == turns_left { @message.add(" That step is skipped.") }
 }
 
 fn App.show(edit self, take flight: Flight) {

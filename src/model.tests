@@ -12,6 +12,7 @@ pub type Key =
   | number(Coat)
   | initial(Initial)
   | undo
+  | redo
   | restart
   | tab
   | left
@@ -63,6 +64,8 @@ pub data Model {
   place: Place = Place {},
   puzzle: Puzzle = puzzles.all[0],
   turns_by_place: Map<Place, List<Turn>> = Map(),
+  // The keys of the steps that were undone, with the next to be redone first.
+  undone_by_place: Map<Place, List<Key>> = Map(),
   won: Set<Place> = Set(),
   // What came of the last key.
   message: Text = "",
@@ -94,6 +97,7 @@ fn Model.open(edit self, is_deal: Bool, number: Int) {
 
 pub fn Model.press(edit self, key: Key) {
   if @page is some(page) { return @press_on_page(page, key) }
+  if key == :redo and not @undone().is_empty() { return @redo() }
   if key == :n { @page = Page { mark: @place.line() } }
   @message = @message_after(key)
   var turns = @turns()
@@ -102,9 +106,15 @@ pub fn Model.press(edit self, key: Key) {
       turns.push(pass_down(@rows(), coat))
     }
     :initial(child) => if @givers().has(child) { turns.push(pass_up(@rows(), child)) }
-    :undo | :backspace => _ = turns.pop()
-    :restart => turns.clear()
-    :tab | :left | :right | :enter | :n | :up | :down | :escape | :zero => {}
+    :undo | :backspace => if turns.pop() is some(turn) {
+      again: Key = if @place.is_forward { :number(turn.card()) } else { :initial(turn.child()) }
+      @undone_by_place[@place] = [again] + @undone()
+    }
+    :restart => {
+      turns.clear()
+      @undone_by_place[@place] = []
+    }
+    :redo | :tab | :left | :right | :enter | :n | :up | :down | :escape | :zero => {}
   }
 
   @turns_by_place[@place] = turns
@@ -122,6 +132,15 @@ pub fn Model.press(edit self, key: Key) {
   }
 }
 
+fn Model.redo(edit self) {
+  var undone = @undone()
+  key = undone.remove(0)
+  @undone_by_place[@place] = undone
+  is_legal = @legal_keys().has(key)
+  @press(key)
+  if not is_legal { @message.add(" That step is skipped.") }
+}
+
 fn Model.press_on_page(edit self, page: Page, key: Key) {
   number = page.digits.map(digit => "{digit}").join("").to_int()
   @page = match key {
@@ -135,7 +154,7 @@ fn Model.press_on_page(edit self, page: Page, key: Key) {
       notice: "Deals are numbered from 1 to 3000.",
     }
     :enter | :escape | :n => none
-    :initial(_) | :undo | :restart | :tab | :left | :right => page
+    :initial(_) | :undo | :redo | :restart | :tab | :left | :right => page
   }
 
   if key != :enter or @page is not none { return }
@@ -169,6 +188,7 @@ fn Model.message_after(self, key: Key) -> Text {
     :initial(child) => "{names[child]} can't have fewer coats than {names[child + 1]}."
     :undo | :backspace =>
       @turns().last()?.account(is_down: not is_forward) else "There's nothing to undo."
+    :redo => "There's nothing to redo."
     :enter if not @is_won() => @message
     :n | :up | :down | :escape | :zero => @message
     :restart | :tab | :left | :right | :enter => ""
@@ -184,6 +204,8 @@ pub fn Model.legal_keys(self) -> List<Key> {
 pub fn Model.is_won(self) -> Bool { @rows() == @goal() }
 
 fn Model.turns(self) -> List<Turn> { @turns_by_place.get(@place) else [] }
+
+fn Model.undone(self) -> List<Key> { @undone_by_place.get(@place) else [] }
 
 fn Model.rows(self) -> List<List<Coat>> {
   if @turns().last() is some(turn) { return turn.rows }
@@ -350,6 +372,7 @@ pub fn Key.typed(self) -> Text {
     :number(coat) => "{coat}"
     :initial(child) => ["a", "b", "c", "d"][child]
     :undo => "u"
+    :redo => "y"
     :restart => "r"
     :tab => "\t"
     :left => "\x1b[D"

@@ -74,6 +74,23 @@ test "a badge outlasts a kill, and is joined by the one for the other direction"
   })
 }
 
+test "a badge that a redone step wins outlasts a kill" with scenarios {
+  at_home(() => {
+    var window = Window.open()
+    won = read_screen(window.press("{right}{right}7416uuu9yyy"))
+    expect won.table_note == "So far 7 9 4 1 6" and won.status.starts_with("Just like the picture!")
+    window.end(:killed)
+    expect heading(play("")).1 == "○○◐○○○○○○○○○"
+  })
+}
+
+test "undone steps aren't saved" with scenarios {
+  at_home(() => {
+    _ = play("6u\tba")
+    expect read_message(play("y")) == "There's nothing to redo."
+  })
+}
+
 test "a lost round leaves nothing behind" with scenarios {
   at_home(() => {
     fresh = play("")

@@ -56,6 +56,7 @@ fn handle_keys(edit app: App) {
 
   if ui.is_pressed(:tab) { app.turn_around() }
   if is_letter_pressed('u') or is_backspace_pressed() { app.undo() }
+  if is_letter_pressed('y') { app.redo() }
   if is_letter_pressed('r') { app.restart() }
   if is_letter_pressed('h') { app.ask_for_hint() }
   if ui.is_pressed(:char('?')) { app.open_rules() }

@@ -88,6 +88,7 @@ test "every letter does the same in either case, wherever it's pressed" {
   (size, before) = each(
     ((80, 24), "6"),
     ((80, 24), "63"),
+    ((80, 24), "63u"),
     ((80, 24), left + "\td"),
     ((80, 24), "6?"),
     ((80, 24), "6n4"),
@@ -336,7 +337,7 @@ fn Pair.press(edit self, key: Key) {
   expect read_page(first) == @model.seen_page()
   if @model.page is not none { return }
 
-  is_step = (key is :number(_) | :initial(_) | :undo | :backspace) and after != before
+  is_step = (key is :number(_) | :initial(_) | :undo | :backspace | :redo) and after != before
   expect (@game.app.flight is not none) == is_step
   if is_step {
     last = @game.land()
@@ -412,7 +413,15 @@ fn Pair.follow_hints(edit self) {
 }
 
 // Most keys are refused, so some actions choose among those that aren't.
-type Action = press(Key) | visit_page(PageKeys) | step(u8) | step_to_the_end(u8) | follow_hints
+type Action =
+  | press(Key)
+  | visit_page(PageKeys)
+  | step(u8)
+  | step_to_the_end(u8)
+  | follow_hints
+  | slip_in(undos: Presses, choice: u8, redos: Presses)
+
+type Presses = Int where 0 <= it <= 7
 type PageKeys = List<Key> where it.size <= 8
 type Actions = List<Action> where it.size <= 12
 type PuzzleIndex = Int where 0 <= it < puzzles.all.size
@@ -440,6 +449,12 @@ fn check_play(take pair: Pair, actions: Actions) {
         if action is :step(_) { break }
       }
       :follow_hints => pair.follow_hints()
+      :slip_in(undos, choice, redos) => {
+        for _ in 0..undos { pair.press(:undo) }
+        keys = pair.model.legal_keys()
+        if not keys.is_empty() { pair.press(keys[choice % keys.size]) }
+        for _ in 0..redos { pair.press(:redo) }
+      }
     }
   }
 }
@@ -449,7 +464,7 @@ test "a hint leaves the screen with the position that it was for" {
   if each(false, true) { pair.press(:tab) }
   pair.press(pair.model.legal_keys()[1])
   expect pair.ask_for_hint().starts_with("Hint")
-  pair.press(each(pair.model.legal_keys()[0], :undo, :restart, :tab, :left, :right))
+  pair.press(each(pair.model.legal_keys()[0], :undo, :redo, :restart, :tab, :left, :right))
   expect not pair.game.screen().contains("Hint")
 }
 
@@ -694,4 +709,107 @@ test "winning the last of the twelve points to n, and deals don't count toward i
   var game = Game { app: App.new(Set.of(badges)) }
   _ = game.press("63")
   expect read_screen(game.frame()).status == "Just like the picture! {next}"
+}
+
+fn message_after(keys: Str) -> Text {
+  var game = Game {}
+  _ = game.press(keys)
+  read_message(game.frame())
+}
+
+fn check_nothing_to_redo(keys: Str) {
+  expect message_after(keys + "y") == "There's nothing to redo."
+  expect seen_after(keys + "y") == seen_after(keys)
+}
+
+test "y takes an undone step again, once" {
+  check_nothing_to_redo("")
+  seen = seen_after("y6uY")
+  expect seen.rows[0].coats == [6] and seen.table == [3, none]
+  expect message_after("y6uY") == "Ada gets 6."
+  check_nothing_to_redo("y6uY")
+}
+
+test "undone steps come back in the order in which they were played" {
+  undone = "{right}{right}7491u\x7fu"
+  expect seen_after(undone + "y").table_note == "So far 7 4"
+  expect seen_after(undone + "yy").table_note == "So far 7 4 9"
+  seen = seen_after(undone + "yyy")
+  expect seen.table_note == "So far 7 4 9 1"
+  expect seen.rows.map(row => row.coats) == [[1, 9], [4], [7], []]
+  expect seen.rows.map(row => row.marks) == [[1, 3], [2], [4], []]
+}
+
+test "steps are redone after one that's slipped in, and can be undone and redone again" {
+  keys = "n1417\r437uu5y"
+  expect seen_after(keys).table_note == "So far 4 5 3"
+  seen = seen_after(keys + "uyy")
+  expect seen.table_note == "So far 4 5 3 7" and seen.table.filter_map(card => card) == [1]
+  expect screen_after(keys + "uyy1").contains("Just like the picture!")
+}
+
+test "going backward, the same child gives back whichever coat is their last by then" {
+  keys = right.repeat(4) + "\tb"
+  expect message_after(keys) == "Ben gives back 6, Ada 5."
+  expect message_after(keys + "ucy") == "Ben gives back 9, Ada 7."
+  seen = seen_after(keys + "ucy")
+  expect seen.rows.map(row => row.coats) == [[1, 6, 9], [3], [], []] and seen.table == [none, 7, 5]
+  expect screen_after(keys + "ucya").contains("Just as it began!")
+}
+
+test "an undone step waits in its own round, and no page redoes it" {
+  check_nothing_to_redo("6u\t")
+  check_nothing_to_redo("6u\ty\t{right}")
+  check_nothing_to_redo("6un1\r")
+  keys = "6u\ty\t{right}y{left}ny\x1b?y\x1b"
+  expect seen_after(keys) == seen_after("")
+  expect screen_after(keys + "y") == screen_after("6")
+}
+
+test "a restart forgets the undone steps of just that round" {
+  keys = "6u{right}5ur"
+  check_nothing_to_redo(keys)
+  expect seen_after(keys + "y") == seen_after(right)
+  expect screen_after("{keys}y{left}y") == screen_after("6")
+}
+
+test "a small window redoes nothing, and the step is there when there's room again" {
+  var game = Game {}
+  _ = game.press("6u")
+  game.session.resize(each((79, 24), (80, 23)))
+  expect game.press("yY").contains("at least 80 by 24")
+  game.session.resize((80, 24))
+  expect game.press("") == screen_after("6u") and game.press("y") == screen_after("6")
+}
+
+test "a card that was moved earlier is skipped, and doesn't hold up the steps behind it" {
+  keys = "{right}{right}74196uuuu9yy"
+  expect message_after(keys + "y") == "There's no 9 on the table. That step is skipped."
+  expect seen_after(keys + "y") == seen_after(keys)
+  expect screen_after(keys + "yy") == screen_after("{right}{right}79416")
+}
+
+test "a backward step that can't be redone says why, and is skipped" {
+  (keys, reason) = each(
+    ("\tbub", "Ben has no coats."),
+    ("{right}\taua", "Ada can't have fewer coats than Ben."),
+    ("\tbaua", "There's no room on the table for another card."),
+  )
+  expect message_after(keys + "y") == "{reason} That step is skipped."
+  expect seen_after(keys + "y") == seen_after(keys)
+  check_nothing_to_redo(keys + "y")
+}
+
+test "undoing some steps and redoing as many puts the screen back, with an older step waiting" {
+  var pair = Pair.at_deal(3000)
+  if each(false, true) { pair.press(:tab) }
+  pair.press(pair.model.legal_keys()[0])
+  pair.press(:undo)
+  pair.follow_hints()
+  won = read_screen(pair.game.frame())
+  for count in 1..=7 {
+    for _ in 0..count { pair.press(:undo) }
+    for _ in 0..count { pair.press(:redo) }
+    expect read_screen(pair.game.frame()) == won
+  }
 }

@@ -32,6 +32,7 @@ Press 6 and then 3 to win the first puzzle. To win it backward, press Tab, b and
 | Tab | Changes between forward and backward |
 | a, b, c, d | Going backward, takes back the last coat of Ada, Ben, Cleo or Dev |
 | u or Backspace | Undoes a step |
+| y | Redoes the step that you undid most recently |
 | r | Restarts the puzzle |
 | h | Gives a hint, or says that there's no way from here |
 | ← → | Changes puzzle, or deal within its level. Enter also goes on from one that's solved |
@@ -40,6 +41,12 @@ Press 6 and then 3 to win the first puzzle. To win it backward, press Tab, b and
 | q | Quits |
 
 Capital letters do the same as small ones.
+
+Undone steps wait while you take others, so you can undo a few, slip one in, and press y for each of
+the rest. Ada gets the same coat, or going backward, the same child gives back whichever coat is now
+their last. If a step can't be taken any more, perhaps because you slipped that very card in, y says
+so and skips it, and the next y goes on. Each round has its own undone steps, until you restart it
+or quit.
 
 The badges at the top right show which puzzles you've solved: ◐ forward, ◑ backward and ● both.
 

@@ -198,17 +198,18 @@ table what_is_next(group: Group, solved_all_this_way: Bool, solved_all_both_ways
 }
 
 fn draw_key_help(edit frame: Frame, direction: Direction) {
-  keys = [
+  draw_keys(edit frame, rows - 2, [("u", "undo"), ("y", "redo"), ("r", "restart"), ("h", "hint")])
+  draw_keys(edit frame, rows - 1, [
     ("Tab", if direction == :forward { "backward" } else { "forward" }),
-    ("u", "undo"),
-    ("r", "restart"),
-    ("h", "hint"),
     ("←→", "puzzle"),
     ("n", "deals"),
     ("?", "rules"),
     ("q", "quit"),
-  ]
-  frame.put(0, rows - 1, " ", plain)
+  ])
+}
+
+fn draw_keys(edit frame: Frame, y: Size, keys: [(Str, Str)]) {
+  frame.put(0, y, " ", plain)
   for (key, action) in keys {
     frame.append(key, bold)
     frame.append(" {action}  ", dim)

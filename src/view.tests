@@ -813,3 +813,11 @@ test "undoing some steps and redoing as many puts the screen back, with an older
     expect read_screen(pair.game.frame()) == won
   }
 }
+
+test "the two lines of keys name y and all the others" {
+  (keys, other_way) = each(("", "backward"), ("\t", "forward"))
+  expect screen_after(keys).lines()[22..] == [
+    " u undo  y redo  r restart  h hint",
+    " Tab {other_way}  ←→ puzzle  n deals  ? rules  q quit",
+  ]
+}

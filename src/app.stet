@@ -1,8 +1,12 @@
 // The state of the game, and what the player can do to it. This module knows nothing about keys or
 // the screen.
+part proofs/app
+
 import ./catalog { Group }
 import ./chooser { Chooser }
-import ./closet { Child, Coat, is_corner, max_children, returned_coat }
+import ./closet {
+  Child, Coat, grown_row, handed_down, is_corner, max_children, returned_coat, taken_back,
+}
 import ./deals
 import ./family
 import ./flight { Flight, Way }
@@ -62,7 +66,7 @@ pub type App {
 // that way, or else at the first of all.
 pub fn App.new(take solved: Set<Badge> = Set()) -> App {
   claim every key: Badge { result.has_solved(key.0, key.1) == (old solved).has(key) }
-  claim result.round.steps.is_empty() and result.set_aside.is_empty()
+  claim is_untouched(result.round) and result.set_aside.is_empty()
   claim result.puzzle_index < puzzles.all.size and result.round.direction == :forward
   claim every index in 0..result.puzzle_index { result.has_solved(index, :forward) }
   claim if result.has_solved(result.puzzle_index, :forward) {
@@ -121,8 +125,8 @@ pub fn App.count_solved(self, group: Group, direction: Direction) -> Int {
 
 pub fn App.hand_out(edit self, coat: Coat) {
   spec before = old @round
-  claim if before.direction == :forward
-      and before.times_used(coat) < before.puzzle.cards.count_of(coat) {
+  claim @round.undone == before.undone
+  claim if before.direction == :forward and has_card(before, coat) {
     coats_of(@round.steps) == coats_of(before.steps) + [coat]
   } else {
     @round == before
@@ -146,9 +150,8 @@ pub fn App.unpick(edit self, child: Child) {
   require child < max_children
 
   spec before = old @round
-  claim if before.direction == :backward
-      and before.turns_left() > 0
-      and is_corner(before.closet.rows, child) {
+  claim @round.undone == before.undone
+  claim if before.direction == :backward and can_give_back(before, child) {
     @round.steps == before.steps + [Step { coat: returned_coat(before.closet.rows, child), child }]
   } else {
     @round == before
@@ -189,6 +192,7 @@ pub fn App.report_unreadable_badges(edit self) { @message = "The saved badges co
 
 pub fn App.undo(edit self) {
   claim @round.steps == (old @round.steps)[..max((old @round.steps).size - 1, 0)]
+  claim @round.undone == old @round.undone + (old @round.steps).last_items(1)
 
   if @round.steps.is_empty() {
     @message = "There's nothing to undo."
@@ -201,6 +205,23 @@ pub fn App.undo(edit self) {
 
 // A step that's refused is forgotten, or it would hold up those behind it.
 pub fn App.redo(edit self) {
+  spec before = old @round
+  spec rows = before.closet.rows
+  claim @round.undone == before.undone[..max(before.undone.size - 1, 0)]
+  claim match (before.undone.last(), before.direction) {
+    (some(Step { coat, .. }), :forward) if has_card(before, coat) => @round.closet.rows
+        == handed_down(rows, coat)
+      and @round.steps == before.steps + [Step { coat, child: grown_row(rows, coat) }]
+    (some(Step { child, .. }), :backward) if can_give_back(before, child) => @round.closet.rows
+        == taken_back(rows, child)
+      and @round.steps == before.steps + [Step { coat: returned_coat(rows, child), child }]
+    else => @round.steps == before.steps and @round.closet == before.closet
+  }
+
+  claim if @round.steps != before.steps and @round.is_solved() {
+    @badge_to_save == (@puzzle_index, @round.direction)
+  }
+
   step = @round.pop_undone() else {
     @message = "There's nothing to redo."
     return
@@ -239,7 +260,7 @@ fn flight_of_last_step(round: Round, way: Way) -> Flight {
 }
 
 pub fn App.restart(edit self) {
-  claim @round.steps.is_empty()
+  claim is_untouched(@round)
 
   @round = new_round(@puzzle_index, @round.direction)
   @message = ""
@@ -355,6 +376,16 @@ fn App.go_to(edit self, puzzle_index: Size, direction: Direction) {
 
 // The rest of this file defines the words that claims use.
 
+spec fn has_card(round: Round, coat: Coat) -> Bool {
+  round.times_used(coat) < round.puzzle.cards.count_of(coat)
+}
+
+spec fn can_give_back(round: Round, child: Child) -> Bool {
+  round.turns_left() > 0 and is_corner(round.closet.rows, child)
+}
+
+spec fn is_untouched(round: Round) -> Bool { round.steps.is_empty() and round.undone.is_empty() }
+
 // The round that's kept for this puzzle and direction, or none if the player hasn't been there.
 spec fn App.round_at(self, index: Size, direction: Direction) -> Round? {
   if index == @puzzle_index and direction == @round.direction { return @round }
@@ -373,7 +404,7 @@ spec fn keeps_other_rounds(before: App, after: App) -> Bool {
 // A round that hadn't been begun can only be at its beginning.
 spec fn is_as_it_stood(before: Round?, after: Round?) -> Bool {
   match (before, after) {
-    (none, some(round)) => round.steps.is_empty()
+    (none, some(round)) => is_untouched(round)
     else => after == before
   }
 }

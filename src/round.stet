@@ -3,8 +3,8 @@ part proofs/round
 
 import ./closet {
   Child, Closet, Coat, after_order, an_order_adds_its_coats, grown_row, handed_down,
-  handing_down_is_undone, handing_down_keeps_tidy, is_corner, is_tidy, orders_join, returned_coat,
-  stock, taken_back,
+  handing_down_is_undone, handing_down_keeps_tidy, is_corner, is_tidy, max_children, orders_join,
+  returned_coat, stock, taken_back,
 }
 import ./puzzles { Puzzle }
 
@@ -34,9 +34,11 @@ pub type Round {
     }
   }
   claim if @direction == :backward { @steps.size <= @puzzle.cards.size }
+  claim every step in @undone { step.child < max_children }
 
 pub fn Round.new(take puzzle: Puzzle, direction: Direction) -> Round {
   claim result.puzzle == puzzle and result.direction == direction and result.steps.is_empty()
+  claim result.undone.is_empty()
 
   Round {
     closet: if direction == :forward { puzzle.start } else { puzzle.picture },
@@ -105,7 +107,7 @@ pub fn Round.cards_taken_back(self) -> List<Coat?> {
 pub fn Round.hand_out(edit self, coat: Coat) -> Bool {
   require @direction == :forward
   claim result == ((old @steps).count(step => step.coat == coat) < @puzzle.cards.count_of(coat))
-  claim @puzzle == old @puzzle and @direction == old @direction
+  claim @puzzle == old @puzzle and @direction == old @direction and @undone == old @undone
   claim if result { @closet.rows == handed_down(old @closet.rows, coat) } else { self == old self }
   claim if result {
     @steps == old @steps + [Step { coat, child: grown_row(old @closet.rows, coat) }]
@@ -125,7 +127,7 @@ pub fn Round.can_unpick(self, child: Child) -> Bool {
 pub fn Round.unpick(edit self, child: Child) -> Bool {
   require @direction == :backward
   claim result == ((old @steps).size < @puzzle.cards.size and is_corner(old @closet.rows, child))
-  claim @puzzle == old @puzzle and @direction == old @direction
+  claim @puzzle == old @puzzle and @direction == old @direction and @undone == old @undone
   claim if result { @closet.rows == taken_back(old @closet.rows, child) } else { self == old self }
   claim if result {
     @steps == old @steps + [Step { coat: returned_coat(old @closet.rows, child), child }]
@@ -142,6 +144,7 @@ pub fn Round.undo(edit self) -> Step? {
   claim result == (old @steps).last()
   claim @steps == (old @steps)[..max((old @steps).size - 1, 0)]
   claim @puzzle == old @puzzle and @direction == old @direction
+  claim @undone == old @undone + (old @steps).last_items(1)
   claim if result is not none { not @is_solved() }
 
   step = try @steps.pop()

@@ -66,7 +66,8 @@ fn play_and_kill(home: Path) {
   _ = take child  // This sends SIGKILL.
 }
 
-// Begins with every badge but that of deal 3000 backward, wins it, and then opens every Hard deal.
+// Begins with every badge but that of deal 3000 backward, wins it, undoes and redoes every step,
+// and then opens every Hard deal.
 fn play_the_largest(home: Path) {
   var wins = List<Text>(), deal_wins = List<Text>()
   for direction in ["forward", "backward"] {
@@ -90,6 +91,11 @@ fn play_the_largest(home: Path) {
   terminal.add("\tn3000\raacdcba".bytes)
   wait_for(terminal, edit screen, "Just as it began!")
   if not io.read_text(file).contains(last) { panic("the last badge wasn't saved") }
+
+  terminal.add("uuuuuuu".bytes)
+  wait_for(terminal, edit screen, "Whose last coat goes back?")
+  terminal.add("yyyyyyy".bytes)
+  wait_for(terminal, edit screen, "Just as it began!")
 
   for number in 2001..=3000 {
     terminal.add("\x1b[C".bytes)

@@ -81,7 +81,8 @@ These hold for any closet and any cards, so for the deals as well as the twelve 
 - A backward step from the child whose row grew restores the earlier closet exactly. After any
   backward step, handing out the coat that came back restores the later closet exactly.
 - A card can be handed out if, and only if, one of its size is still in the spread.
-- Undo after a step in either direction restores the whole round.
+- Undo after a step in either direction restores the whole round, except that the step is waiting to
+  be redone.
 - A round is won exactly when its closet is the picture, or going backward the starting closet,
   whatever order led there.
 - Every puzzle can be won in both directions, and a win uses each card of the spread exactly once.
@@ -102,13 +103,21 @@ puzzle here.
 - Given the file's contents, loading finds exactly the badges that they list. Adding a badge makes
   contents that can be read back, and that list that one, the earlier ones and no others. Both
   refuse contents that can't be understood. Getting them to and from the disk is only tested.
-- A round that's left comes back as it stood, under its own puzzle and direction. Only a step, an
-  undo or a restart changes a round, and then only the one that's being played.
+- A round that's left comes back as it stood, undone steps and all, under its own puzzle and
+  direction. Only a step, an undo, a redo or a restart changes a round, and then only the one that's
+  being played.
+- Undoing any number of a round's steps, and then at once redoing as many, gives back the same closet
+  and the same steps. The table and the pencil marks are drawn from those, which is only tested.
+- A step is redone only in the round where it was undone. A new or restarted round has none waiting,
+  and taking other steps leaves them waiting.
+- A redo uses up the most recently undone step. If the rules allow it, that card or child is played
+  on the closet as it is, and a win's badge is put up to be saved. If they don't, or no step is
+  waiting, the closet and the steps so far stay as they are.
 - Going to the next or the previous stays among the twelve or in the level, and goes round at its
   ends. Opening the twelve or a level finds its first with no badge in the present direction, or its
   first if they all have one. Choosing keeps the direction. Which line or number the page has chosen
   is only tested.
-- A step that the rules allow is taken, and any other leaves the round as it was.
+- A new step that the rules allow is taken, and any other leaves the round as it was.
 - The game's own code, drawing included, never panics on an index, a sum or a contract.
 
 The proofs stop at the game's state. No key can lose a badge, but they don't say which key does
@@ -134,6 +143,8 @@ ends, which is tested for every number.
 - That a hint on the screen names the right key and goes when the position changes, and that the
   twelve puzzles fit the screen, need no keys beyond d and are as their stories say.
 - That every letter does the same in either case.
+- What y says, that it does nothing on either page or in a small window, and that undone steps are
+  gone at the next start.
 - That a win is saved before it's shown, and is there at the next start however the game ended, with
   two games open at once. Kills, power cuts and disk faults during their saves are simulated.
 - That the file has room for every badge, and that one from before there were deals still loads.

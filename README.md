@@ -81,8 +81,8 @@ These hold for any closet and any cards, so for the deals as well as the twelve 
 - A backward step from the child whose row grew restores the earlier closet exactly. After any
   backward step, handing out the coat that came back restores the later closet exactly.
 - A card can be handed out if, and only if, one of its size is still in the spread.
-- Undo after a step in either direction restores the whole round, except that the step is waiting to
-  be redone.
+- Undo after a step in either direction puts the round back as it was, with that step waiting to be
+  redone.
 - A round is won exactly when its closet is the picture, or going backward the starting closet,
   whatever order led there.
 - Every puzzle can be won in both directions, and a win uses each card of the spread exactly once.
@@ -92,40 +92,49 @@ These hold for any closet and any cards, so for the deals as well as the twelve 
 - A hinted step can be taken, and following the hints from there wins. The hint says that there's no
   way only if no steps win without an undo. Its search always ends.
 
-These hold for the game with its puzzles and deals, whatever the player has done. A deal counts as a
-puzzle here.
-- A game begins with exactly the badges that were loaded, or with none if loading failed. It opens
-  going forward, at the first of the twelve with no forward badge, or at puzzle 1 if they all have
-  one.
-- A won round has the badge for its own puzzle and direction. During play, no badge is gained in any
-  other way, and none is lost. No round begins won.
-- The game only ever asks to save a badge that the player has.
-- Given the file's contents, loading finds exactly the badges that they list. Adding a badge makes
-  contents that can be read back, and that list that one, the earlier ones and no others. Both
-  refuse contents that can't be understood. Getting them to and from the disk is only tested.
-- A round that's left comes back as it stood, undone steps and all, under its own puzzle and
-  direction. Only a step, an undo, a redo or a restart changes a round, and then only the one that's
-  being played.
+These hold for the whole game, whatever the player has done. A deal counts as a puzzle here.
+
+Badges:
+- A game begins with exactly the badges that were loaded, or with none if loading failed.
+- Winning a round gives the badge for that puzzle and direction. While the game is open, no badge is
+  gained in any other way, and none is lost. No round begins won.
+- The game never tries to save a badge that the player doesn't have.
+- Loading finds exactly the badges that the file's text lists. Adding a badge makes text that can be
+  read back, with that badge, the earlier ones and no others. Both refuse text that can't be
+  understood.
+
+Steps, undo and redo:
+- A new step that the rules allow is taken, and any other leaves the round as it was.
+- Only a step, an undo, a redo or a restart changes a round, and then only the one that's being
+  played. A round that you leave comes back as it stood, undone steps and all.
 - Undoing any number of a round's steps, and then at once redoing as many, gives back the same closet
-  and the same steps. The table and the pencil marks are drawn from those, which is only tested.
+  and the same steps.
 - A step is redone only in the round where it was undone. A new or restarted round has none waiting,
   and taking other steps leaves them waiting.
-- A redo uses up the most recently undone step. If the rules allow it, that card or child is played
-  on the closet as it is, and a win's badge is put up to be saved. If they don't, or no step is
-  waiting, the closet and the steps so far stay as they are.
-- Going to the next or the previous stays among the twelve or in the level, and goes round at its
-  ends. Opening the twelve or a level finds its first with no badge in the present direction, or its
-  first if they all have one. Choosing keeps the direction. Which line or number the page has chosen
-  is only tested.
-- A new step that the rules allow is taken, and any other leaves the round as it was.
-- The game's own code, drawing included, never panics on an index, a sum or a contract.
+- A redo uses up the most recently undone step, and plays that card or child on the closet as it is
+  now. It can win a badge, as any step can. If the rules refuse the step, or none is waiting, the
+  closet and the steps so far stay as they are.
 
-The proofs stop at the game's state. No key can lose a badge, but they don't say which key does
-what, so they'd allow one that restarted a round by mistake. Nor do they say what's drawn. They
-cover the choice of hint, but not the wording that names its card or child, or how long it stays up.
-They don't rule out a panic inside a library, or that the search for a hint or a deal runs out of
-stack, though each goes only one call deeper for each card. They assume that the search for a deal
-ends, which is tested for every number.
+Choosing a puzzle:
+- A game opens going forward, at the first of the twelve with no forward badge, or at puzzle 1 if
+  they all have one.
+- Going to the next or the previous puzzle stays among the twelve or in the level, and goes round at
+  its ends.
+- Opening the twelve or a level finds its first puzzle with no badge in your direction, or its very
+  first if they all have one. Choosing keeps your direction.
+
+The proofs leave these out:
+- **The disk.** That each win is saved, and is there at the next start, is only tested. A badge that
+  couldn't be saved is gone when you quit, unless you've won it again and that save worked.
+- **The keys.** It's proved that no key loses a badge. Which key does what is only tested, and so is
+  which line or number you've chosen on the page that n opens.
+- **The screen.** All that's drawn is only tested, including the table and the pencil marks after a
+  redo. So are the words of a hint, and how long it stays up.
+- **Some crashes and hangs.** It's proved that the game's own code, drawing included, never stops on
+  a bad index, an overflow or a broken precondition. But three checks that it makes as it runs are
+  only tested never to fail: two on the page that n opens, and one in counting a deal's orders. That
+  the search for a deal ends is tested for every number. Nothing rules out a crash inside a library,
+  or a search running out of stack, though each goes only one call deeper for each card.
 
 ## What's only tested
 - All 3,000 deals, each with every order of its cards: that it has its level's coats and odds, that

@@ -31,3 +31,47 @@ None of these breaks a written rule.
 3. **y forgets a step that it can't take,** which is the open question in NOTES.md. In puzzle 3, press
    7, 4, 9, 1, u three times, 1, and y three times. The last says "There's no 1 on the table. That
    step is skipped." That costs one press, and the closet is unharmed.
+
+## 2027-01-08, at 2620ffa (a second look)
+One bug found, which is rare and loses no badge. The three points above still stand.
+
+### Bug: the game freezes if the disk hangs at the end of a save
+- **Input.** Start with an empty home, on a disk that takes a minute to rename a file, as this does:
+
+      env -u XDG_STATE_HOME HOME="$(mktemp -d)" \
+        strace -f -o /dev/null -e inject=renameat:delay_enter=60s tmp/main
+
+  Press 6 and 3, wait three seconds, and press Enter, q or Ctrl-C.
+- **The right answer.** The win shows after two seconds with "This badge wasn't saved.", and the next
+  key works. NOTES.md says "Trouble with saving never stops me from playing" (rule 9), and that a
+  save that takes over two seconds has failed. README.md says that play goes on if the disk has hung.
+- **What it did.** For the whole minute, the screen stayed at "So far 6" with the 3 on the table and
+  no warning. Enter, q and Ctrl-C did nothing until the minute was up. Then it showed the win and
+  "This badge wasn't saved.", though the badge was in the file. A delay of 10 s froze it for 10 s.
+  When opening, reading, writing or syncing hung instead, play went on after two seconds.
+
+### Also tried in the built game, with nothing wrong
+- Hangs, errors and SIGKILL at chosen calls of a save, followed by a retry or another game's win.
+  SIGHUP, SIGTERM and SIGSTOP in the middle of one. No earlier badge was lost, and the next save
+  cleared away what was left.
+- All 3,000 deals, read from the screen. Their odds, levels and sizes agreed with a count written for
+  this review, and no two were the same.
+- Winning them all both ways in one game. It ended at under 10 ms a key and about 25 MB, and the next
+  start counted all 6,000 badges.
+- The largest closets: 679 with seven or eight children, or a row of nine or ten. Every coat showed.
+- The game's folder deleted, moved or replaced by a link during play. Links above it, and paths with
+  spaces, `..` or bytes that aren't UTF-8.
+- tmux, NO_COLOR, LANG=C, five other values of TERM and none. Keys typed before the game opens, keys
+  with Ctrl, Shift or Alt, and quitting, undoing or restarting in the same instant as a win.
+  Shrinking the window while a coat is moving or a deal's number is half typed.
+
+Not tried: power cuts, and a disk that has really hung. The hangs and errors were made with strace.
+
+### For the owner to decide
+4. **A slow disk looks like a damaged file, and README.md then suggests deleting it.** Save the
+   forward badges of puzzles 2 to 4, and start while the disk takes three seconds to answer, as when
+   it's waking up. The game shows twelve ○ and "The saved badges couldn't be read.", as NOTES.md says
+   it should. README.md says that after this message "no badge is saved until you mend or delete it".
+   But the file is sound: once the disk answers, 6 and 3 saves a badge, and the next start shows
+   ◐◐◐◐. A player who deleted it would lose every badge for nothing. Should README.md say to start
+   again first, or a slow disk get its own message?

@@ -1,11 +1,5 @@
 # Notes
 
-## Open questions
-- What should y do with a step that can't be taken any more, as when the card that I slipped in was
-  one that I'd undone? The ticket doesn't say. For now, y says why and forgets that one step, so that
-  it can't hold up those behind it. It could instead go straight on to the next, or going backward,
-  keep the step until that child can give a coat back.
-
 ## Rules that must always hold
 1. A coat that arrives displaces exactly the smallest larger coat in that row, or joins the end if
    there is none. It goes to the eldest first, and what it displaces goes to the next child.
@@ -41,8 +35,9 @@
   going backward. It works on the closet as it is by then, and is like any other step, so it can win
   a badge and be undone again. With none waiting, it says "There's nothing to redo."
 - Undone steps keep waiting while I take other steps, even the same one by its own key.
-- If the rules refuse a redone step, the closet and the table stay as they are. The message gives the
-  usual reason and "That step is skipped.", and the next y takes the step after it.
+- If the rules refuse a redone step, in either direction, the closet and the table stay as they are.
+  The message gives the usual reason and "That step is skipped.", and the next y takes the step after
+  it.
 - Only a win earns a badge, and undoing or restarting keeps it.
 - The game writes nowhere but its own folder, and q quits without asking.
 - The game never opens at a deal. If all twelve puzzles have a forward badge, it opens at puzzle 1.

@@ -11,6 +11,7 @@ import ./screens { read_message, read_page, read_screen }
 const file = "/home/pat/.local/state/hand-me-down/badges.json"
 const right = "\x1b[C"
 const down = "\x1b[B"
+const slow_disk_message = "The disk is slow. Start the game again to see your saved badges."
 
 fn at_home(scene: fn()) {
   scenarios.run(main.main, autostart: false, settings: ["HOME=/home/pat"], scene)
@@ -132,6 +133,26 @@ test "what can't be understood is reported, and left alone even after a win" wit
     expect read_message(won) == "Ada gets 3, Ben 6. This badge wasn't saved."
     window.quit()
     expect read_file(file) == "moths"
+  })
+}
+
+test "a slow disk at the start isn't called a damaged file, and costs no badge" with scenarios {
+  at_home(() => {
+    wins = [2, 3, 4].map(number => "\{\"puzzle\":{number},\"direction\":\"forward\"}")
+    write_file(file, "\{\"wins\":[{wins.join(",")}]}")
+    set_disk_fault(:stalled("/home/pat"))
+    var window = Window.open()
+    wait(3s)
+    set_disk_fault(:ok)
+    opened = window.press("")
+    expect heading(opened) == ("1. First frost", "○○○○○○○○○○○○")
+    expect read_message(opened) == slow_disk_message
+    expect read_message(window.press("63")) == "Ada gets 3, Ben 6."
+    window.quit()
+
+    reopened = play("")
+    expect heading(reopened).0.starts_with("5. ") and heading(reopened).1 == "◐◐◐◐○○○○○○○○"
+    expect read_message(reopened) == ""
   })
 }
 

@@ -4,6 +4,7 @@
 must only panic explicitly
 
 import cli
+import cores
 import io
 import screen_io { ScreenIo }
 import terminal
@@ -26,6 +27,16 @@ fn open_game() -> App {
   claim every badge: Badge {
     result.has_solved(badge.0, badge.1) == any saved_badges.load returned saved { saved.has(badge) }
   }
+
+  // A player who's told that the file is at fault may delete it.
+  claim result.message
+    == if saved_badges.load returned _ {
+      ""
+    } else if saved_badges.load failed cores.Interrupted(_) {
+      "The disk is slow. Start the game again to see your saved badges."
+    } else {
+      "The saved badges couldn't be read."
+    }
 
   badges = saved_badges.load() catch _ {
     var app = App.new()

@@ -44,6 +44,7 @@
 - Games that are open at once don't show each other's badges until the next start.
 - With nothing saved, the game starts with no message. If what's saved can't be read or understood,
   it starts with no badges, says so on the message line, and leaves it untouched, even after a win.
+  If loading runs out of time, it starts with no badges, and says instead that the disk is slow.
 - A badge that can't be saved shows until I quit, and the message line says so at that win.
   Winning that round again tries again, and each try looks at the file as it is by then.
 - A load or a save that takes over two seconds has failed, though a late save may still have gone

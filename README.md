@@ -69,9 +69,17 @@ Each badge is saved as you win it, in `~/.local/state/hand-me-down/badges.json`.
 is set to a full path, it takes the place of `~/.local/state`. Rounds aren't saved, and the game
 opens at the first of the twelve puzzles that you haven't won forward.
 
-To start afresh, quit the game and delete that file. If the game says that it couldn't be read, no
-badge is saved until you mend or delete it. A version from before there were deals says that too once
-a deal has been won, and leaves the file alone.
+If the game opens without your badges, try starting it again first. Its message says what went wrong:
+- **"The disk is slow. Start the game again to see your saved badges."** Loading took over two
+  seconds. That's no sign of damage, so leave the file alone. New wins are added to it once the disk
+  answers.
+- **"The saved badges couldn't be read."** The disk gave an error, the game may not read the file, or
+  the file is damaged. No badge is saved while that lasts, so if it happens again, check the file's
+  permissions and mend its text. A version from before there were deals says this too once a deal has
+  been won, and leaves the file alone.
+
+**Deleting the file loses every badge.** Do it only if the file can't be mended or you want to start
+afresh, and quit the game first.
 
 ## What's proved
 These hold for any closet and any cards, so for the deals as well as the twelve puzzles.
@@ -96,6 +104,9 @@ These hold for the whole game, whatever the player has done. A deal counts as a 
 
 Badges:
 - A game begins with exactly the badges that were loaded, or with none if loading failed.
+- It begins by saying that the disk is slow if loading was cut short, that the badges couldn't be read
+  if loading failed in any other way, and otherwise nothing. That loading is cut short after two
+  seconds is only tested.
 - Winning a round gives the badge for that puzzle and direction. While the game is open, no badge is
   gained in any other way, and none is lost. No round begins won.
 - The game never tries to save a badge that the player doesn't have.

@@ -190,6 +190,10 @@ pub fn App.report_unsaved_badge(edit self) { @message.add(" This badge wasn't sa
 
 pub fn App.report_unreadable_badges(edit self) { @message = "The saved badges couldn't be read." }
 
+pub fn App.report_slow_disk(edit self) {
+  @message = "The disk is slow. Start the game again to see your saved badges."
+}
+
 pub fn App.undo(edit self) {
   claim @round.steps == (old @round.steps)[..max((old @round.steps).size - 1, 0)]
   claim @round.undone == old @round.undone + (old @round.steps).last_items(1)

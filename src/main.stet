@@ -38,9 +38,9 @@ fn open_game() -> App {
       "The saved badges couldn't be read."
     }
 
-  badges = saved_badges.load() catch _ {
+  badges = saved_badges.load() catch e {
     var app = App.new()
-    app.report_unreadable_badges()
+    if e is cores.Interrupted(_) { app.report_slow_disk() } else { app.report_unreadable_badges() }
     return app
   }
 

@@ -192,7 +192,7 @@ test "play goes on when the disk has hung" with scenarios {
     set_disk_fault(:stalled("/home/pat"))
     var window = Window.open()
     wait(2s)
-    expect read_message(window.press("")) == "The saved badges couldn't be read."
+    expect read_message(window.press("")) == slow_disk_message
     window.process.type_text("63")
     wait(2s)
     expect read_message(window.press("")) == "Ada gets 3, Ben 6. This badge wasn't saved."

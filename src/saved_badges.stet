@@ -30,7 +30,8 @@ Contents is Json {
 
 pub data UnknownPuzzle {}
 
-// Fails if something is there that can't be read or understood.
+// Fails with `cores.Interrupted` if time runs out, and in other ways if something is there that
+// can't be read or understood.
 pub fn load() -> Set<Badge> {
   folder = state_folder() else return Set()
   in_time(() => read_badges(folder))

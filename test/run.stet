@@ -6,6 +6,8 @@ import settings
 import tasks
 import extra/tui
 
+const leave_full_screen = "\x1b[?1049l"
+
 // Plays the program's output on `screen`, which is a terminal emulator, until that shows `text`.
 fn wait_for(terminal: net.Conn, edit screen: tui.Pane, text: Str) {
   while not screen.frame(0).text().contains(text) {
@@ -14,10 +16,9 @@ fn wait_for(terminal: net.Conn, edit screen: tui.Pane, text: Str) {
   }
 }
 
-// Starts a game with a home of its own, so that it can't reach a real player's badges.
-fn start(home: Path) -> exec.Child {
-  program = settings.program("PROGRAM") else panic("PROGRAM isn't set")
-  options = exec.Start {
+// Gives a game a home of its own, so that it can't reach a real player's badges.
+fn on_terminal(home: Path) -> exec.Start {
+  exec.Start {
     input: :terminal,
     output: :terminal,
     rows: 24,
@@ -27,8 +28,11 @@ fn start(home: Path) -> exec.Child {
     env: [exec.Variable { name: "HOME", value: home.display() }],
     overrides: exec.any_start(),
   }
+}
 
-  :started(child) = exec.start(program, options) else panic("it didn't start")
+fn start(home: Path) -> exec.Child {
+  program = settings.program("PROGRAM") else panic("PROGRAM isn't set")
+  :started(child) = exec.start(program, on_terminal(home)) else panic("it didn't start")
   child
 }
 
@@ -105,6 +109,34 @@ fn play_the_largest(home: Path) {
   _ = take child
 }
 
+// The simulated disk can't hang in a rename, so strace makes each one take a minute here.
+fn play_while_renames_hang(home: Path, key_to_end: Str) {
+  program = settings.path("PROGRAM") else panic("PROGRAM isn't set")
+  command: Command =
+    "strace -f -o /dev/null -e inject=/^rename:delay_enter=60s {exec.any_argument(program)}"
+  :started(child) = exec.start(command, on_terminal(home)) else panic("it didn't start")
+  terminal = Exec.stream(child, :input) else panic("it has no terminal")
+  var screen = tui.Pane.new(80, 24, 0)
+  wait_for(terminal, edit screen, "First frost")
+  terminal.add("63".bytes)
+  wait_for(terminal, edit screen, "Ada gets 3, Ben 6. This badge wasn't saved.")
+  wait_for(terminal, edit screen, "◐○○○○○○○○○○○")
+  terminal.add("\r".bytes)
+  wait_for(terminal, edit screen, "2. Room on the rail")
+  terminal.add("582".bytes)
+  wait_for(terminal, edit screen, "Ada gets 2, Ben 5. This badge wasn't saved.")
+  wait_for(terminal, edit screen, "◐◐○○○○○○○○○○")
+
+  terminal.add(key_to_end.bytes)
+  var rest = List<u8>()
+  while not rest.contains(leave_full_screen) {
+    output = tasks.limit_waits(10s, () => terminal.next()) catch _ { none }
+    rest.extend(output else panic("it didn't put the terminal back"))
+  }
+
+  _ = take child
+}
+
 fn main() {
   io.with_temp_folder(home => {
     play_and_quit(home)
@@ -119,4 +151,13 @@ fn main() {
 
     play_the_largest(home)
   })
+
+  _ = exec.output("strace -o /dev/null true", timeout: 10s) catch _ {
+    skip_file = settings.path("SKIP_FILE") else panic("SKIP_FILE isn't set")
+    return io.save(skip_file, "all but the hung rename passed, and that needs strace")
+  }
+
+  for key_to_end in ["q", "\x03"] {
+    io.with_temp_folder(home => play_while_renames_hang(home, key_to_end))
+  }
 }

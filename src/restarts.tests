@@ -203,6 +203,36 @@ test "play goes on when the disk has hung" with scenarios {
   })
 }
 
+test "however far a save has got when the disk hangs, play goes on" with scenarios {
+  at_home(() => {
+    var window = Window.open()
+    wait(1s)
+
+    // This spreads the save over most of a second, so that the hang can begin at each of its steps.
+    set_disk_fault(:slow(100ms), optional: true)
+    window.process.type_text("63")
+    until_hang = 100ms * each(0..9)
+    wait(until_hang)
+
+    // A slow sync blocks its core here, just as a rename does on a real disk.
+    set_disk_fault(each(:slow(1m), :stalled("/home/pat")), optional: true)
+    wait(900ms - until_hang)
+    won = window.press("")
+    expect heading(won).1 == "◐○○○○○○○○○○○"
+    expect read_message(won).ends_with("This badge wasn't saved.") or read_file(file) is not none
+
+    window.process.type_text("\r582")
+    wait(900ms)
+    won_again = window.press("")
+    expect heading(won_again) == ("2. Room on the rail", "◐◐○○○○○○○○○○")
+    expect read_message(won_again) == "Ada gets 2, Ben 5. This badge wasn't saved."
+
+    (key, exit_code) = each(("q", 0), ("\x03", 130))
+    window.process.type_text(key)
+    expect window.process.wait_for_exit(500ms) == exit_code
+  })
+}
+
 test "play goes on when another game is stopped in the middle of a save" with scenarios {
   at_home(() => {
     _ = play("\tba")

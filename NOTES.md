@@ -1,5 +1,10 @@
 # Notes
 
+## Open questions
+- Should q and Ctrl-C also cut short the two seconds in which a win waits for its save? For now they
+  wait their turn like any key, so that quitting just after a win doesn't cost its badge. Once the win
+  shows, they put the terminal back at once.
+
 ## Rules that must always hold
 1. A coat that arrives displaces exactly the smallest larger coat in that row, or joins the end if
    there is none. It goes to the eldest first, and what it displaces goes to the next child.
@@ -50,6 +55,8 @@
 - A load or a save that takes over two seconds has failed, though a late save may still have gone
   through. A file of over 512 KB, or with a puzzle, a deal or a field that the game doesn't know,
   can't be understood. There's room for every badge of every deal.
+- Wherever in a save the disk hangs, the win shows after those two seconds, and keys work again.
+  While a rename is hung, a signal such as SIGTERM takes five seconds to end the game.
 - A card keeps its place on the table, and of two of one size, the left one goes first. Cards that
   are taken back fill the table from the right.
 - A row of the picture is ticked while that child's coats match it exactly.

@@ -69,6 +69,12 @@ Each badge is saved as you win it, in `~/.local/state/hand-me-down/badges.json`.
 is set to a full path, it takes the place of `~/.local/state`. Rounds aren't saved, and the game
 opens at the first of the twelve puzzles that you haven't won forward.
 
+If a save fails, or the disk hangs at any point in it, the win shows within about two seconds with
+"This badge wasn't saved.", and play goes on. Keys that you press in those seconds take effect when
+the win shows. After that, q and Ctrl-C put the terminal back at once, even if the disk is still hung.
+But the system may not let the process end until the disk answers, and your shell's prompt then waits
+too.
+
 If the game opens without your badges, try starting it again first. Its message says what went wrong:
 - **"The disk is slow. Start the game again to see your saved badges."** Loading took over two
   seconds. That's no sign of damage, so leave the file alone. New wins are added to it once the disk
@@ -168,7 +174,8 @@ The proofs leave these out:
 - That a win is saved before it's shown, and is there at the next start however the game ended, with
   two games open at once. Kills, power cuts and disk faults during their saves are simulated.
 - That the file has room for every badge, and that one from before there were deals still loads.
-- That play goes on, with a message, if the file is damaged or the disk is full or has hung.
+- That play goes on, with a message, if the file is damaged or the disk is full or has hung at any
+  step of a save. A hung rename is tested on the built game, where strace is installed.
 - That the terminal is put back after a quit or SIGTERM.
 
 The tests keep their badges on a simulated disk or in a temporary home, and never touch yours.

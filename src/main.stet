@@ -9,6 +9,7 @@ import io
 import screen_io { ScreenIo }
 import terminal
 import extra/term_ui as ui
+import server/mailbox
 import ./app { App, Badge }
 import ./saved_badges
 import ./view
@@ -22,6 +23,7 @@ const time_to_stop = 5s
 // Badges come in only at the start, and go out only at a win.
 claim never uses App.new except [open_game]
 claim never uses saved_badges.add except [save_any_win]
+claim never uses saved_badges.Writer except [saved_badges.add, saved_badges.beside_writer]
 
 fn open_game() -> App {
   claim every badge: Badge {
@@ -56,31 +58,36 @@ fn save_any_win(edit app: App) {
   saved_badges.add(badge) catch _ { app.report_unsaved_badge() }
 }
 
-// Takes over the terminal, runs the view until it ends, and then puts the terminal back.
-fn run_on_screen(edit app: App) -> ui.Ending {
-  (ending, received) = terminal.full_screen(time_to_stop, screen => with ScreenIo = screen.io() {
-    // No key uses Alt, so a move made just after Esc is read as itself.
-    options = ui.Options { uses_mouse: false, uses_alt: false }
-    ui.run(edit app, options, (edit draft, edit provider) => with ui.View = edit provider {
-      view.show(edit draft)
-      save_any_win(edit draft)
-    })
+// Runs the view until it ends, and returns the exit code.
+fn play(opening: App) -> u8 {
+  // No key uses Alt, so a move made just after Esc is read as itself.
+  options = ui.Options { uses_mouse: false, uses_alt: false }
+  var app = copy opening
+  ending = ui.run(edit app, options, (edit draft, edit provider) => with ui.View = edit provider {
+    view.show(edit draft)
+    save_any_win(edit draft)
   })
-
-  // If a signal stopped the program, it exits by that signal once main has returned.
-  if received is some(signal) { Signals.exit_with_signal(signal) }
-  ending
-}
-
-fn main() -> u8 {
-  _ = cli.read<Options>("hand-me-down") catch e { return cli.report(e) }
-  var app = open_game()
-  ending = run_on_screen(edit app) catch e {
-    return io.report(1, "hand-me-down: can't use the terminal: {e}")
-  }
 
   match ending {
     :quit => 0
     :interrupted => 130  // as a shell reports Ctrl-C
   }
+}
+
+// Takes over the terminal, plays the game, and then puts the terminal back.
+fn run_on_screen(app: App) -> u8 {
+  (exit_code, received) = terminal.full_screen(time_to_stop, screen => {
+    with saved_badges.Writer = mailbox.new() {
+      saved_badges.beside_writer(() => with ScreenIo = screen.io() { play(app) })
+    }
+  })
+
+  // If a signal stopped the program, it exits by that signal once main has returned.
+  if received is some(signal) { Signals.exit_with_signal(signal) }
+  exit_code
+}
+
+fn main() -> u8 {
+  _ = cli.read<Options>("hand-me-down") catch e { return cli.report(e) }
+  run_on_screen(open_game()) catch e { io.report(1, "hand-me-down: can't use the terminal: {e}") }
 }

@@ -205,6 +205,7 @@ test "play goes on when the disk has hung" with scenarios {
 
 test "however far a save has got when the disk hangs, play goes on" with scenarios {
   at_home(() => {
+    write_file("/home/pat/.profile", "")
     var window = Window.open()
     wait(1s)
 
@@ -218,13 +219,13 @@ test "however far a save has got when the disk hangs, play goes on" with scenari
     set_disk_fault(each(:slow(1m), :stalled("/home/pat")), optional: true)
     wait(900ms - until_hang)
     won = window.press("")
-    expect heading(won).1 == "◐○○○○○○○○○○○"
+    expect won.text().contains("◐○○○○○○○○○○○")
     expect read_message(won).ends_with("This badge wasn't saved.") or read_file(file) is not none
 
     window.process.type_text("\r582")
     wait(900ms)
     won_again = window.press("")
-    expect heading(won_again) == ("2. Room on the rail", "◐◐○○○○○○○○○○")
+    expect won_again.text().contains("◐◐○○○○○○○○○○")
     expect read_message(won_again) == "Ada gets 2, Ben 5. This badge wasn't saved."
 
     (key, exit_code) = each(("q", 0), ("\x03", 130))

@@ -4,6 +4,7 @@ import io
 import json { Json }
 import settings
 import tasks
+import server/mailbox
 import ./app { Badge }
 import ./catalog
 import ./deals
@@ -13,6 +14,9 @@ import ./round { Direction }
 // The game waits for the disk, but no longer than this, since it may have hung or another game may
 // have been suspended in the middle of a save.
 const time_limit = 2s
+
+// An idle writer stops at once, so one that takes longer than this is stuck on the disk.
+const time_to_stop_writer = 100ms
 
 // Every badge together takes about 220 KB, so a file that's larger than this isn't the game's.
 const max_bytes = 512 * 1024
@@ -29,12 +33,47 @@ Contents is Json {
 }
 
 pub data UnknownPuzzle {}
+pub data NotWritten {}
+
+// Carries a request from `add` to the core that writes the file, which replies whether it did.
+pub locked port Writer = mailbox.Mailbox<Request, Bool>
+data Request { badge: Badge } where badge.0 < catalog.size
+
+// Runs `play`, which may call `add`, and returns its exit code. Meanwhile the file is written on
+// another core, because a rename that hangs blocks its core even in `cores.without_blocking`.
+//
+// If that core is stuck when `play` ends, this can't return, so it ends the program with the code.
+// The runtime then puts the terminal back, and the save is no worse off than after a kill.
+pub fn beside_writer(play: concurrent fn() -> u8) -> u8 {
+  (_, exit_code) = tasks.race(
+    // The writer outlasts a signal, since `add` does.
+    () => cores.each(2, core => if core == 1 { tasks.uncanceled(forever, run_writer) }),
+    () => {
+      code = play()
+      Writer.close()
+
+      // The writer's end cancels this sleep. So does a signal, which has a time limit of its own.
+      if tasks.sleep(time_to_stop_writer) is :woke { tasks.quit(code) }
+      code
+    },
+  )
+
+  exit_code
+}
+
+// Each write is canceled when its caller's time runs out.
+fn run_writer() {
+  mailbox.serve_each(Writer, request => {
+    write(request) catch _ { return false }
+    true
+  })
+}
 
 // Fails with `cores.Interrupted` if time runs out, and in other ways if something is there that
 // can't be read or understood.
 pub fn load() -> Set<Badge> {
   folder = state_folder() else return Set()
-  in_time(() => read_badges(folder))
+  in_time(() => cores.without_blocking(() => read_badges(folder)))
 }
 
 // Adds a badge to what's saved by now, which includes any that other games have added. Fails, and
@@ -42,19 +81,23 @@ pub fn load() -> Set<Badge> {
 pub fn add(badge: Badge) {
   require badge.0 < catalog.size
 
-  folder = state_folder() else fail settings.invalid("HOME", "it isn't set")
   in_time(() => {
     // A badge that's won again is still saved, even if the disk has filled up since.
-    if read_badges(folder).has(badge) { return }
+    if load().has(badge) { return }
+    if not mailbox.call(Writer, Request { badge }) { fail NotWritten {} }
+  })
+}
+
+fn write(request: Request) {
+  folder = state_folder() else fail settings.invalid("HOME", "it isn't set")
+  cores.without_blocking(() => {
     io.make_folders(folder)
-    io.update("{folder}/badges.json", max_bytes, bytes => with_badge(bytes, badge))
+    io.update("{folder}/badges.json", max_bytes, bytes => with_badge(bytes, request.badge))
   })
 }
 
 // A signal doesn't cut this short, so closing the terminal just after a win loses nothing.
-fn in_time<R: Owned, E>(use_disk: concurrent fn() -> R fails E) -> R {
-  tasks.uncanceled(time_limit, () => cores.without_blocking(use_disk))
-}
+fn in_time<R: Owned, E>(use_disk: fn() -> R fails E) -> R { tasks.uncanceled(time_limit, use_disk) }
 
 fn read_badges(folder: Path) -> Set<Badge> {
   bytes = io.read("{folder}/badges.json", max_bytes) catch e {

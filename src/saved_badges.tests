@@ -6,11 +6,15 @@ with Env = FakeEnv { vars: Map.of_pairs([("HOME", "/home/pat")]), arguments: [] 
   Fs, Disk, FileInfo, FileControl = FakeDisk.new(),
   Log = FakeLog.new()
 
+fn save(badge: Badge) {
+  with Writer = mailbox.new() { tasks.cancel_when(() => add(badge), run_writer) }
+}
+
 test "badges are kept in one file, by the numbers on the screen" {
   expect load().is_empty() and Fs.files.is_empty()
-  add((0, :forward))
-  add((11, :backward))
-  add((0, :forward))
+  save((0, :forward))
+  save((11, :backward))
+  save((0, :forward))
   expect Fs.files.keys() == [file]
   expect Fs.files[file]
     == `{"wins":[{"puzzle":1,"direction":"forward"},{"puzzle":12,"direction":"backward"}]}`
@@ -20,10 +24,10 @@ test "badges are kept in one file, by the numbers on the screen" {
 test "a deal's badge is kept apart from those of the puzzles, which an earlier game saved" {
   Fs.files[file] = copy `{"wins":[{"puzzle":2,"direction":"forward"}]}`.bytes
   second = (catalog.index_of_deal(2), Direction.backward)
-  add(second)
+  save(second)
   expect Fs.files[file]
     == `{"wins":[{"puzzle":2,"direction":"forward"}],"deal_wins":[{"deal":2,"direction":"backward"}]}`
-  add((0, :forward))
+  save((0, :forward))
   expect load().keys() == [(1, :forward), (0, :forward), second]
 }
 
@@ -36,7 +40,7 @@ test "there's room for every badge, even if the file has been laid out for readi
 
   _ = contents.deal_wins.pop()
   Fs.files[file] = json.pretty(json.encode(contents)).into_bytes()
-  add((catalog.index_of_deal(3000), :backward))
+  save((catalog.index_of_deal(3000), :backward))
   expect load().size == 2 * 3012
 }
 
@@ -44,7 +48,7 @@ test "XDG_STATE_HOME chooses the folder, unless it's empty or relative" {
   (state_home, path) =
     each(("/state", "/state/hand-me-down/badges.json"), ("", file), ("state", file))
   Env.vars["XDG_STATE_HOME"] = state_home
-  add((2, :backward))
+  save((2, :backward))
   expect Fs.files.keys() == [path] and load().keys() == [(2, :backward)]
 }
 
@@ -65,24 +69,24 @@ test "what can't be understood is refused, and left as it is" {
   )
   Fs.files[file] = copy text.bytes
   expect load() fails json.Error { .. } | UnknownPuzzle {}
-  expect add((0, :forward)) fails json.Error { .. } | UnknownPuzzle {}
+  expect save((0, :forward)) fails json.Error { .. } | UnknownPuzzle {}
   expect Fs.files.keys() == [file] and Fs.files[file] == text
 }
 
 test "a file that's far too large is refused" {
   Fs.files[file] = List.filled(1 << 20, ' ')
   expect load() fails io.Error { reason: :too_large, .. }
-  expect add((0, :forward)) fails io.Error { reason: :too_large, .. }
+  expect save((0, :forward)) fails io.Error { reason: :too_large, .. }
 }
 
 test "a file in place of the game's folder isn't taken for an empty one" {
   Fs.files["/home/pat/.local/state/hand-me-down"] = copy "moths".bytes
   expect load() fails io.Error { reason: :not_folder, .. }
-  expect add((0, :forward)) fails io.Error { .. }
+  expect save((0, :forward)) fails io.Error { .. }
 }
 
 test "with no home, or a plain file for one, nothing is saved" {
   if each(false, true) { Env.vars.clear() } else { Fs.files["/home/pat"] = [] }
   expect load().is_empty()
-  expect add((0, :forward)) fails _
+  expect save((0, :forward)) fails _
 }

@@ -1,7 +1,7 @@
 // These tests start the real main many times on a simulated machine, whose games share a home.
 import extra/tui { Frame }
 import server/scenarios {
-  HostProcess, power_loss, read_file, set_disk_fault, start_command, wait, write_file,
+  HostProcess, power_loss, read_file, remove_file, set_disk_fault, start_command, wait, write_file,
 }
 import ./closet { Coat }
 import ./main
@@ -53,6 +53,8 @@ fn heading(frame: Frame) -> (Text, Text) {
   seen = read_screen(frame)
   (seen.title, seen.badges)
 }
+
+fn warns(frame: Frame) -> Bool { read_message(frame).ends_with("This badge wasn't saved.") }
 
 test "a badge outlasts a quit, and its round doesn't" with scenarios {
   at_home(() => {
@@ -220,7 +222,7 @@ test "however far a save has got when the disk hangs, play goes on" with scenari
     wait(900ms - until_hang)
     won = window.press("")
     expect won.text().contains("◐○○○○○○○○○○○")
-    expect read_message(won).ends_with("This badge wasn't saved.") or read_file(file) is not none
+    expect warns(won) or read_file(file) is not none
 
     window.process.type_text("\r582")
     wait(900ms)
@@ -369,6 +371,61 @@ test "a deal's badge that can't be saved is reported, and can be won again" with
     expect not window.follow_hints().text().contains("wasn't saved")
     window.quit()
     expect counts(play("n"))[1] == (1, 0)
+  })
+}
+
+test "a badge that wasn't saved is saved by the next win" with scenarios {
+  at_home(() => {
+    var window = Window.open()
+    wait(1s)
+    write_file(file, "\{")
+    expect warns(window.press("63"))
+    remove_file(file)
+    expect not warns(window.press("\r582"))
+    window.end(:killed)
+    expect heading(play("")) == ("3. Cleo's turn", "◐◐○○○○○○○○○○")
+  })
+}
+
+test "a win whose own badge is already saved still saves an earlier one" with scenarios {
+  at_home(() => {
+    var window = Window.open()
+    _ = window.press("63")
+    sound = read_file(file) else panic("nothing was saved")
+    write_file(file, "\{")
+    expect warns(window.press("\tba"))
+    write_file(file, sound)
+    expect not warns(window.press("\tr63"))
+    window.quit()
+    expect heading(play("")) == ("2. Room on the rail", "●○○○○○○○○○○○")
+  })
+}
+
+test "saving an earlier badge keeps what another game has saved meanwhile" with scenarios {
+  at_home(() => {
+    var windows = [Window.open(), Window.open()]
+    wait(1s)
+    write_file(file, "\{")
+    expect warns(windows[0].press("63"))
+    remove_file(file)
+    _ = windows[1].press(right + "582")
+    _ = windows[0].press("\tba")
+    for window in windows { window.quit() }
+    expect heading(play("")) == ("3. Cleo's turn", "●◐○○○○○○○○○○")
+  })
+}
+
+test "every win warns while the file is damaged, and quitting doesn't try again" with scenarios {
+  at_home(() => {
+    write_file(file, "\{")
+    var window = Window.open()
+    expect read_message(window.press("")) == "The saved badges couldn't be read."
+    expect read_message(window.press("63")) == "Ada gets 3, Ben 6. This badge wasn't saved."
+    expect read_message(window.press("\r582")) == "Ada gets 2, Ben 5. This badge wasn't saved."
+    is_deleted = each(false, true)
+    if is_deleted { remove_file(file) }
+    window.quit()
+    if is_deleted { expect read_file(file) is none } else { expect read_file(file) == "\{" }
   })
 }
 

@@ -473,6 +473,91 @@ test "whatever fails while two games save, no badge is lost or made up" with sce
   })
 }
 
+// From anywhere, these keys open puzzle 1, so long as it hasn't been won.
+const to_first = "n\x1b[A\x1b[A\x1b[A\r"
+
+// A win, with the keys that make it from puzzle 1, and what the file then lists.
+table Feat    | keys: Str           | entry: Str {
+  second      | "\x1b[Cr582"        | `{"puzzle":2,"direction":"forward"}`
+  second_back | "\t\x1b[Craba"      | `{"puzzle":2,"direction":"backward"}`
+  last        | "\x1b[Dr7968263"    | `{"puzzle":12,"direction":"forward"}`
+  deal        | "\tn3000\rraacdcba" | `{"deal":3000,"direction":"backward"}`
+}
+
+type Trouble = no_trouble | damaged | full | syncs_fail | last_sync_fails | sync_hangs | hung
+type Attempt = (Feat, Trouble)
+type Attempts = List<Attempt> where it.size <= 5
+
+// Wins while the trouble lasts, and returns whether the game warned.
+fn Window.win_during(edit self, feat: Feat, trouble: Trouble) -> Bool {
+  sound = read_file(file) else panic("the file is gone")
+  fault: scenarios.DiskFault = match trouble {
+    :no_trouble | :damaged => :ok
+    :full => :full
+    :syncs_fail => :error
+    :last_sync_fails => :error_after(1)
+    :sync_hangs => :slow(5s)
+    :hung => :stalled("/home/pat")
+  }
+
+  if trouble == :damaged { write_file(file, "\{") }
+  set_disk_fault(fault, optional: true)
+  @process.type_text(to_first + feat.keys)
+  wait(4s)
+  won = @press("")
+  expect read_screen(won).status.starts_with("Just ")
+
+  set_disk_fault(:ok)
+  if trouble == :damaged { write_file(file, sound) }
+  if feat.keys.starts_with("\t") { _ = @press("\t") }
+  warns(won)
+}
+
+fn saved_feats() -> Set<Feat> {
+  text = read_file(file) else panic("the file is gone")
+  Set.of(Feat.all.filter(feat => text.contains(feat.entry)))
+}
+
+fn check_attempts(attempts: [Attempt]) {
+  at_home(() => {
+    write_file(file, `{"wins":[]}`)
+    var window = Window.open(), won = Set<Feat>(), safe = Set<Feat>()
+    wait(1s)
+    for (feat, trouble) in attempts {
+      earlier = saved_feats()
+      has_warned = window.win_during(feat, trouble)
+      won.add(feat)
+      if trouble == :no_trouble { safe.add_all(won) }
+      saved = saved_feats()
+      expect saved.has_all(safe) and saved.has_all(earlier) and won.has_all(saved)
+
+      // The warning is only about this win's own badge.
+      expect has_warned == match trouble {
+        :no_trouble => false
+        :damaged | :hung => true
+        :full | :syncs_fail | :last_sync_fails | :sync_hangs => not earlier.has(feat)
+      }
+    }
+
+    power_loss()
+    expect saved_feats().has_all(safe)
+  })
+}
+
+test "a win on a good disk saves all that the game has won" (attempts: Attempts) with scenarios {
+  check_attempts(attempts)
+}
+
+test "each kind of trouble is made good by the next win after it" with scenarios {
+  trouble = each(Trouble.all)
+  check_attempts([
+    (:second, :no_trouble),
+    (:deal, trouble),
+    (:second, trouble),
+    (each(Feat.all), :no_trouble),
+  ])
+}
+
 // A player makes some moves in one of two windows, and may then end that game and start another.
 data Visit { is_second: Bool, moves: Moves, ending: Ending? }
 type Move = press(Key) | turn_around | open_deal(Coat) | play_out(u8)

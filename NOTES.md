@@ -23,6 +23,7 @@
 13. Undoing some steps, and then at once redoing as many, gives back the closet, the table and the
     pencil marks exactly.
 14. A step that I undid in one round is never redone in another.
+15. Once a save has worked, every badge that I've won so far in that game has been saved.
 
 ## Other rules
 - A spread is a fixed handful of cards, each handed out once, in any order.
@@ -51,7 +52,10 @@
   it starts with no badges, says so on the message line, and leaves it untouched, even after a win.
   If loading runs out of time, it starts with no badges, and says instead that the disk is slow.
 - A badge that can't be saved shows until I quit, and the message line says so at that win.
-  Winning that round again tries again, and each try looks at the file as it is by then.
+  The warning speaks only of that win's own badge, so there's none if the file is found to have it.
+- Every win, even of a badge that's already saved, tries to save all of this game's wins that the file
+  lacks by then, within one limit of two seconds. So a file that's deleted during a game gets that
+  game's wins back at the next. Quitting doesn't try again.
 - A load or a save that takes over two seconds has failed, though a late save may still have gone
   through. A file of over 512 KB, or with a puzzle, a deal or a field that the game doesn't know,
   can't be understood. There's room for every badge of every deal.

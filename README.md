@@ -75,6 +75,10 @@ the win shows. After that, q and Ctrl-C put the terminal back at once, even if t
 But the system may not let the process end until the disk answers, and your shell's prompt then waits
 too.
 
+Every win also tries to save the badges that this game couldn't save earlier. So once the trouble has
+passed, win any round before you quit, even one that you've won before. Quitting doesn't try again,
+and a warning is only ever about that win's own badge.
+
 If the game opens without your badges, try starting it again first. Its message says what went wrong:
 - **"The disk is slow. Start the game again to see your saved badges."** Loading took over two
   seconds. That's no sign of damage, so leave the file alone. New wins are added to it once the disk
@@ -115,9 +119,10 @@ Badges:
   seconds is only tested.
 - Winning a round gives the badge for that puzzle and direction. While the game is open, no badge is
   gained in any other way, and none is lost. No round begins won.
-- The game never tries to save a badge that the player doesn't have.
-- Loading finds exactly the badges that the file's text lists. Adding a badge makes text that can be
-  read back, with that badge, the earlier ones and no others. Both refuse text that can't be
+- The game never tries to save a badge that the player doesn't have. Whenever it asks for a write,
+  it asks for every badge that this game has given and that it didn't find in the file.
+- Loading finds exactly the badges that the file's text lists. Adding badges makes text that can be
+  read back, with those badges, the earlier ones and no others. Both refuse text that can't be
   understood.
 
 Steps, undo and redo:
@@ -141,8 +146,9 @@ Choosing a puzzle:
   first if they all have one. Choosing keeps your direction.
 
 The proofs leave these out:
-- **The disk.** That each win is saved, and is there at the next start, is only tested. A badge that
-  couldn't be saved is gone when you quit, unless you've won it again and that save worked.
+- **The disk.** That each win is saved, and is there at the next start, is only tested. So is
+  handing the badges to the thread that writes them, and every time limit. A badge that couldn't be
+  saved is gone when you quit, unless a later win's save worked.
 - **The keys.** It's proved that no key loses a badge. Which key does what is only tested, and so is
   which line or number you've chosen on the page that n opens.
 - **The screen.** All that's drawn is only tested, including the table and the pencil marks after a
@@ -173,6 +179,8 @@ The proofs leave these out:
   gone at the next start.
 - That a win is saved before it's shown, and is there at the next start however the game ended, with
   two games open at once. Kills, power cuts and disk faults during their saves are simulated.
+- That a win on a good disk saves all that the game has won, whatever trouble came before, and that
+  the warning is only about the win's own badge.
 - That the file has room for every badge, and that one from before there were deals still loads.
 - That play goes on, with a message, if the file is damaged or the disk is full or has hung at any
   step of a save. A hung rename is tested on the built game, where strace is installed.

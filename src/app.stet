@@ -24,6 +24,8 @@ pub type App {
   set_aside: Map<(Size, Direction), Round> = Map(),
   // The rounds that have been solved, even if they've been restarted since.
   solved: Set<Badge>,
+  // Those of them that have been won in this game, which every win tries to save.
+  pub readonly won: Set<Badge> = Set(),
   // The badge of a round that has just been won, until it's taken to be saved.
   badge_to_save: Badge? = none,
   // What came of the last key.
@@ -59,8 +61,14 @@ pub type App {
           or (key == (@puzzle_index, @round.direction) and @round.is_solved()))
     }
   }
-  // Only a badge that has been won is saved.
-  claim if @badge_to_save is some(badge) { @solved.has(badge) and badge.0 < catalog.size }
+  // Only a badge that has been won is saved, and none that this game has given is ever left out.
+  claim every badge in @won { @solved.has(badge) and badge.0 < catalog.size }
+  claim if @badge_to_save is some(badge) { @won.has(badge) }
+  claim every method {
+    every key: Badge {
+      if (old @won).has(key) or (@solved.has(key) and not (old @solved).has(key)) { @won.has(key) }
+    }
+  }
 
 // Begins with the badges of earlier games, going forward at the first puzzle that has yet to be won
 // that way, or else at the first of all.
@@ -139,7 +147,7 @@ pub fn App.hand_out(edit self, coat: Coat) {
   if @round.direction == :backward {
     @message = "Going backward, you choose a child. Press Tab to hand out cards."
   } else if @round.hand_out(coat) {
-    @badge_to_save = award_badge(edit @solved, @puzzle_index, @round)
+    @badge_to_save = award_badge(edit @solved, edit @won, @puzzle_index, @round)
     @show(flight_of_last_step(@round, :down))
   } else {
     @message = "There's no {coat} on the table."
@@ -165,7 +173,7 @@ pub fn App.unpick(edit self, child: Child) {
   if @round.direction == :forward {
     @message = "New coats always go to Ada. Press Tab to unpick the picture."
   } else if @round.unpick(child) {
-    @badge_to_save = award_badge(edit @solved, @puzzle_index, @round)
+    @badge_to_save = award_badge(edit @solved, edit @won, @puzzle_index, @round)
     @show(flight_of_last_step(@round, :up))
   } else if @round.turns_left() == 0 {
     @message = "There's no room on the table for another card."
@@ -177,10 +185,17 @@ pub fn App.unpick(edit self, child: Child) {
 }
 
 // This can't be a method, since an App with a won round and no badge would break its claim.
-fn award_badge(edit solved: Set<Badge>, puzzle_index: Size, round: Round) -> Badge? {
+fn award_badge(
+  edit solved: Set<Badge>,
+  edit won: Set<Badge>,
+  puzzle_index: Size,
+  round: Round,
+) -> Badge? {
   if not round.is_solved() { return none }
-  solved.add((puzzle_index, round.direction))
-  (puzzle_index, round.direction)
+  badge = (puzzle_index, round.direction)
+  solved.add(badge)
+  won.add(badge)
+  badge
 }
 
 pub fn App.take_badge_to_save(edit self) -> Badge? { @badge_to_save.take() }

@@ -52,10 +52,12 @@ fn open_game() -> App {
 // This runs before the win is drawn or another key is read, so a badge that shows without a warning
 // is already on the disk.
 fn save_any_win(edit app: App) {
-  claim before saved_badges.add(saved) { (old app).has_solved(saved.0, saved.1) }
+  claim before saved_badges.add(_, won) {
+    identical(won, (old app).won) and every badge in won { (old app).has_solved(badge.0, badge.1) }
+  }
 
   badge = app.take_badge_to_save() else return
-  saved_badges.add(badge) catch _ { app.report_unsaved_badge() }
+  saved_badges.add(badge, app.won) catch _ { app.report_unsaved_badge() }
 }
 
 // Runs the view until it ends, and returns the exit code.

@@ -415,6 +415,18 @@ test "saving an earlier badge keeps what another game has saved meanwhile" with 
   })
 }
 
+test "a file that's deleted during a game gets back just that game's wins" with scenarios {
+  at_home(() => {
+    _ = play("\tba")
+    var window = Window.open()
+    _ = window.press("63")
+    remove_file(file)
+    _ = window.press("\r582")
+    window.quit()
+    expect heading(play("")).1 == "◐◐○○○○○○○○○○"
+  })
+}
+
 test "every win warns while the file is damaged, and quitting doesn't try again" with scenarios {
   at_home(() => {
     write_file(file, "\{")
@@ -495,7 +507,7 @@ fn Window.win_during(edit self, feat: Feat, trouble: Trouble) -> Bool {
     :no_trouble | :damaged => :ok
     :full => :full
     :syncs_fail => :error
-    :last_sync_fails => :error_after(1)
+    :last_sync_fails => :error_after(2)  // The third comes after the rename.
     :sync_hangs => :slow(5s)
     :hung => :stalled("/home/pat")
   }
@@ -556,6 +568,10 @@ test "each kind of trouble is made good by the next win after it" with scenarios
     (:second, trouble),
     (each(Feat.all), :no_trouble),
   ])
+}
+
+test "a badge that reached the file but wasn't synced is synced by the next win" with scenarios {
+  check_attempts([(:second, :last_sync_fails), (:second, :no_trouble)])
 }
 
 // A player makes some moves in one of two windows, and may then end that game and start another.

@@ -37,7 +37,7 @@ pub data NotWritten {}
 
 // Carries a request from `add` to the core that writes the file, which replies whether it did.
 pub locked port Writer = mailbox.Mailbox<Request, Bool>
-data Request { badge: Badge } where badge.0 < catalog.size
+data Request { badges: List<Badge> } where every badge in badges { badge.0 < catalog.size }
 
 // Runs `play`, which may call `add`, and returns its exit code. Meanwhile the file is written on
 // another core, because a rename that hangs blocks its core even in `cores.without_blocking`.
@@ -76,23 +76,38 @@ pub fn load() -> Set<Badge> {
   in_time(() => cores.without_blocking(() => read_badges(folder)))
 }
 
-// Adds a badge to what's saved by now, which includes any that other games have added. Fails, and
-// changes nothing, if that can't be read or understood.
-pub fn add(badge: Badge) {
-  require badge.0 < catalog.size
+// Adds a game's wins, of which `latest` is one, to what's saved by now, which includes any that
+// other games have added. Fails, and changes nothing, if that can't be read or understood.
+// Otherwise it fails only if `latest` isn't saved.
+pub fn add(latest: Badge, won: Set<Badge>) {
+  proved require every badge in won { badge.0 < catalog.size }
+
+  // It asks for every win that the file lacks, and nothing else.
+  claim before mailbox.call<Request, Bool>(_, request) {
+    any load returned saved {
+      every badge: Badge {
+        request.badges.has(badge) == (won.has(badge) and not saved.has(badge))
+      }
+    }
+  }
 
   in_time(() => {
+    saved = load()
+    request = Request { badges: won.keys().filter(badge => not saved.has(badge)) }
+    is_written = mailbox.call(Writer, request) catch _ { false }
+
     // A badge that's won again is still saved, even if the disk has filled up since.
-    if load().has(badge) { return }
-    if not mailbox.call(Writer, Request { badge }) { fail NotWritten {} }
+    if not is_written and not saved.has(latest) { fail NotWritten {} }
   })
 }
 
 fn write(request: Request) {
   folder = state_folder() else fail settings.invalid("HOME", "it isn't set")
   cores.without_blocking(() => {
+    // A save that failed at its last step has put its badges in the file, but hasn't synced them.
+    if request.badges.is_empty() { return io.sync(folder) }
     io.make_folders(folder)
-    io.update("{folder}/badges.json", max_bytes, bytes => with_badge(bytes, request.badge))
+    io.update("{folder}/badges.json", max_bytes, bytes => with_badges(bytes, request.badges))
   })
 }
 
@@ -150,27 +165,34 @@ fn badges_in(bytes: [u8]) -> Set<Badge> {
   badges
 }
 
-fn with_badge(bytes: [u8]?, badge: Badge) -> List<u8> {
-  require badge.0 < catalog.size
+fn with_badges(bytes: [u8]?, badges: [Badge]) -> List<u8> {
+  require every badge in badges { badge.0 < catalog.size }
 
   // What can't be understood is never replaced. Otherwise, what's written can be read back, and has
-  // this badge, the earlier ones and no others.
+  // these badges, the earlier ones and no others.
   claim succeeds == any before: Contents { held(bytes, before) }
   claim every before: Contents {
     if held(bytes, before) {
       succeeds and any after: Contents {
         reads_as(result, after) and every other: Badge {
-          lists(after, other) == (other == badge or lists(before, other))
+          lists(after, other) == (badges.has(other) or lists(before, other))
         }
       }
     }
   }
 
   var contents = if bytes is some(saved) { parse(saved) } else { Contents { wins: [] } }
-  (index, direction) = badge
-  match catalog.deal_at(index) {
-    some(deal) => contents.deal_wins.push_unique(DealWin { deal, direction })
-    none => contents.wins.push_unique(Win { puzzle: index + 1, direction })
+  spec earlier = contents
+  for at, (index, direction) in badges {
+    invariant is_known(contents)
+    invariant every other: Badge {
+      lists(contents, other) == (badges[..at].has(other) or lists(earlier, other))
+    }
+
+    match catalog.deal_at(index) {
+      some(deal) => contents.deal_wins.push_unique(DealWin { deal, direction })
+      none => contents.wins.push_unique(Win { puzzle: index + 1, direction })
+    }
   }
 
   json.encode(contents).into_bytes()
@@ -181,7 +203,11 @@ fn with_badge(bytes: [u8]?, badge: Badge) -> List<u8> {
 spec fn reads_as(bytes: [u8], contents: Contents) -> Bool {
   is_utf8(json.unmarked(bytes))
     and json.means_as_saved(json.unmarked(bytes), contents)
-    and (every win in contents.wins { 1 <= win.puzzle <= puzzles.all.size })
+    and is_known(contents)
+}
+
+spec fn is_known(contents: Contents) -> Bool {
+  (every win in contents.wins { 1 <= win.puzzle <= puzzles.all.size })
     and every win in contents.deal_wins { 1 <= win.deal <= deals.count }
 }
 

@@ -6,8 +6,10 @@ with Env = FakeEnv { vars: Map.of_pairs([("HOME", "/home/pat")]), arguments: [] 
   Fs, Disk, FileInfo, FileControl = FakeDisk.new(),
   Log = FakeLog.new()
 
-fn save(badge: Badge) {
-  with Writer = mailbox.new() { tasks.cancel_when(() => add(badge), run_writer) }
+fn save(badge: Badge, earlier: Set<Badge> = Set()) {
+  with Writer = mailbox.new() {
+    tasks.cancel_when(() => add(badge, Set.of([badge]).union(earlier)), run_writer)
+  }
 }
 
 test "badges are kept in one file, by the numbers on the screen" {
@@ -42,6 +44,16 @@ test "there's room for every badge, even if the file has been laid out for readi
   Fs.files[file] = json.pretty(json.encode(contents)).into_bytes()
   save((catalog.index_of_deal(3000), :backward))
   expect load().size == 2 * 3012
+}
+
+test "one save can add every badge there is" {
+  var won = Set<Badge>()
+  for index in 0..catalog.size {
+    for direction in Direction.all { won.add((index, direction)) }
+  }
+
+  save((0, :forward), earlier: won)
+  expect load() == won
 }
 
 test "XDG_STATE_HOME chooses the folder, unless it's empty or relative" {

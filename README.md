@@ -85,11 +85,15 @@ If the game opens without your badges, try starting it again first. Its message 
   answers.
 - **"The saved badges couldn't be read."** The disk gave an error, the game may not read the file, or
   the file is damaged. No badge is saved while that lasts, so if it happens again, check the file's
-  permissions and mend its text. A version from before there were deals says this too once a deal has
-  been won, and leaves the file alone.
+  permissions and its text, and that it isn't a link (see below). A version from before there were
+  deals says this too once a deal has been won, and leaves the file alone.
 
 **Deleting the file loses every badge.** Do it only if the file can't be mended or you want to start
 afresh, and quit the game first.
+
+The game stays in its own folder, so badges.json can't be a symbolic link to a file outside it. If it
+is, the game says that the badges couldn't be read, saves no win, and leaves the link and the file as
+they are. To keep your badges elsewhere, move the whole `hand-me-down` folder and link that instead.
 
 ## What's proved
 These hold for any closet and any cards, so for the deals as well as the twelve puzzles.
@@ -184,6 +188,7 @@ The proofs leave these out:
 - That the file has room for every badge, and that one from before there were deals still loads.
 - That play goes on, with a message, if the file is damaged or the disk is full or has hung at any
   step of a save. A hung rename is tested on the built game, where strace is installed.
+- That a badge file that's linked out of the game's folder is refused, and a linked folder works.
 - That the terminal is put back after a quit or SIGTERM.
 
 The tests keep their badges on a simulated disk or in a temporary home, and never touch yours.

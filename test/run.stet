@@ -1,5 +1,6 @@
 // Types into the built program, PROGRAM, on a terminal of its own, and checks what it draws.
 import exec
+import file_details
 import io
 import net
 import settings
@@ -51,6 +52,10 @@ fn play_and_quit(home: Path) {
   wait_for(terminal, edit screen, "Just like the picture!")
   terminal.add("\tdcdbcaa".bytes)
   wait_for(terminal, edit screen, "Just as it began!")
+  quit(child, terminal)
+}
+
+fn quit(child: exec.Child, terminal: net.Conn) {
   terminal.add("q".bytes)
 
   // Read to the end, since it can't end while the terminal's buffer is full.
@@ -109,6 +114,46 @@ fn play_the_largest(home: Path) {
   _ = take child
 }
 
+// Plays a whole game. Each turn has some keys, and a text that the screen then has to show.
+fn play(home: Path, turns: [(Str, Str)]) {
+  child = start(home)
+  terminal = Exec.stream(child, :input) else panic("it has no terminal")
+  var screen = tui.Pane.new(80, 24, 0)
+  for (keys, text) in turns {
+    terminal.add(keys.bytes)
+    wait_for(terminal, edit screen, text)
+  }
+
+  quit(child, terminal)
+}
+
+// Wins the first puzzle, and then moves what's at `path` to `elsewhere` and leaves a link to it.
+fn win_and_link(home: Path, path: Path, elsewhere: Path) {
+  play(home, [("", "First frost"), ("63", "◐○○○○○○○○○○○")])
+  io.rename(path, elsewhere)
+  file_details.make_symlink(elsewhere, path)
+}
+
+fn play_with_linked_file(home: Path) {
+  link: Path = "{home}/.local/state/hand-me-down/badges.json"
+  file: Path = "{home}/badges.json"
+  win_and_link(home, link, file)
+  text = io.read_text(file)
+  play(home, [
+    ("", "The saved badges couldn't be read."),
+    ("", "○○○○○○○○○○○○"),
+    ("\tba", "This badge wasn't saved."),
+  ])
+  if not io.is_same_file(link, file) { panic("the link was replaced") }
+  if io.read_text(file) != text { panic("it wrote outside its folder") }
+}
+
+fn play_with_linked_folder(home: Path) {
+  win_and_link(home, "{home}/.local/state/hand-me-down", "{home}/elsewhere")
+  play(home, [("", "2. Room on the rail"), ("582", "◐◐○○○○○○○○○○")])
+  play(home, [("", "3. Cleo's turn"), ("", "◐◐○○○○○○○○○○")])
+}
+
 // The simulated disk can't hang in a rename, so strace makes each one take a minute here.
 fn play_while_renames_hang(home: Path, key_to_end: Str) {
   program = settings.path("PROGRAM") else panic("PROGRAM isn't set")
@@ -151,6 +196,9 @@ fn main() {
 
     play_the_largest(home)
   })
+
+  io.with_temp_folder(play_with_linked_file)
+  io.with_temp_folder(play_with_linked_folder)
 
   _ = exec.output("strace -o /dev/null true", timeout: 10s) catch _ {
     skip_file = settings.path("SKIP_FILE") else panic("SKIP_FILE isn't set")

@@ -75,3 +75,6 @@ Not tried: power cuts, and a disk that has really hung. The hangs and errors wer
    But the file is sound: once the disk answers, 6 and 3 saves a badge, and the next start shows
    ◐◐◐◐. A player who deleted it would lose every badge for nothing. Should README.md say to start
    again first, or a slow disk get its own message?
+
+The bug and points 1 to 4 have since been settled, by the ticket "Don't let a bad disk freeze the game
+or cost me badges".

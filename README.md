@@ -6,7 +6,8 @@ A coat with no larger one to displace joins the end of the row, and the turn is 
 doorframe. Hand out the cards in any order that makes the closet match the picture.
 
 There are twelve puzzles, and each can also be played backward: start from the picture, and unpick
-it until the closet is as it began. After those there are 3,000 numbered deals, in three levels.
+it until the closet is as it began. A child can give a coat back only while they have more than the
+next child. After the twelve there are 3,000 numbered deals, in three levels.
 
 ```
  ▄▄▄▄▄▄▄▄▄▄▄▄▄▄▄▄▄▄▄▄▄                                   ╔═ The picture ═══════╗
@@ -38,15 +39,15 @@ Press 6 and then 3 to win the first puzzle. To win it backward, press Tab, b and
 | ← → | Changes puzzle, or deal within its level. Enter also goes on from one that's solved |
 | n | Opens the page for choosing a deal, or going back to the twelve puzzles |
 | ? | Shows the rules |
-| q | Quits |
+| q | Quits without asking |
 
 Capital letters do the same as small ones.
 
 Undone steps wait while you take others, so you can undo a few, slip one in, and press y for each of
 the rest. Ada gets the same coat, or going backward, the same child gives back whichever coat is now
 their last. If a step can't be taken any more, perhaps because you slipped that very card in, y says
-so and skips it, and the next y goes on. Each round has its own undone steps, until you restart it
-or quit.
+so and skips it, and the next y goes on. Each puzzle keeps its round in each direction as you left
+it, undone steps and all, until you restart it or quit.
 
 The badges at the top right show which puzzles you've solved: ◐ forward, ◑ backward and ● both.
 
@@ -70,10 +71,10 @@ is set to a full path, it takes the place of `~/.local/state`. Rounds aren't sav
 opens at the first of the twelve puzzles that you haven't won forward.
 
 If a save fails, or the disk hangs at any point in it, the win shows within about two seconds with
-"This badge wasn't saved.", and play goes on. Keys that you press in those seconds take effect when
-the win shows. After that, q and Ctrl-C put the terminal back at once, even if the disk is still hung.
-But the system may not let the process end until the disk answers, and your shell's prompt then waits
-too.
+"This badge wasn't saved.", and play goes on. Keys that you press in those seconds, even q and Ctrl-C,
+take effect when the win shows. After that, q and Ctrl-C put the terminal back at once, even if the
+disk is still hung. But the system may not let the process end until the disk answers, and your
+shell's prompt then waits too.
 
 Every win also tries to save the badges that this game couldn't save earlier. So once the trouble has
 passed, win any round before you quit, even one that you've won before. Quitting doesn't try again,
@@ -84,9 +85,9 @@ If the game opens without your badges, try starting it again first. Its message 
   seconds. That's no sign of damage, so leave the file alone. New wins are added to it once the disk
   answers.
 - **"The saved badges couldn't be read."** The disk gave an error, the game may not read the file, or
-  the file is damaged. No badge is saved while that lasts, so if it happens again, check the file's
-  permissions and its text, and that it isn't a link (see below). A version from before there were
-  deals says this too once a deal has been won, and leaves the file alone.
+  the file is damaged. The game leaves the file untouched and saves no badge while that lasts. So if
+  it happens again, check the file's permissions and its text, and that it isn't a link (see below).
+  A version from before there were deals says this too once a deal has been won.
 
 **Deleting the file loses every badge.** Do it only if the file can't be mended or you want to start
 afresh, and quit the game first.

@@ -1,4 +1,4 @@
-import ./orders { every_order }
+import ./tests/helpers/orders { every_order }
 
 fn answers(puzzle: Puzzle) -> List<List<Coat>> {
   every_order(puzzle.cards).filter(order => {

@@ -5,12 +5,11 @@ import server/scenarios {
 }
 import ./closet { Coat }
 import ./main
-import ./model { Key, Model, Place }
-import ./screens { read_message, read_page, read_screen }
+import ./tests/helpers/keys { down, right }
+import ./tests/helpers/model { Key, Model, Place }
+import ./tests/helpers/screens { read_hinted_key, read_message, read_page, read_screen }
 
 const file = "/home/pat/.local/state/hand-me-down/badges.json"
-const right = "\x1b[C"
-const down = "\x1b[B"
 const slow_disk_message = "The disk is slow. Start the game again to see your saved badges."
 
 fn at_home(scene: fn()) {
@@ -270,9 +269,8 @@ test "a save that's under way is finished when the terminal closes" with scenari
 fn Window.follow_hints(edit self) -> Frame {
   var frame = @press("")
   while not frame.text().contains("Just ") {
-    message = read_message(@press("h"))
-    hint = message.cut_text("hand out the ").1 else message.cut_text("take back ").1
-    frame = @press((hint else panic("there's no hint")).first_bytes(1))
+    key = read_hinted_key(@press("h")) else panic("there's no hint")
+    frame = @press(key)
   }
 
   frame

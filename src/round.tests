@@ -1,4 +1,4 @@
-import ./orders { every_order }
+import ./tests/helpers/orders { every_order }
 
 fn round_of(hung: [Coat], answer: [Coat], direction: Direction = :forward) -> Round {
   Round(Puzzle("", "", hung, answer), direction)

@@ -1,42 +1,14 @@
-// A Session runs the view with no terminal.
-import ./app { Badge }
 import ./closet { Coat }
-import ./deals
-import ./model { Key, Model }
-import ./orders { every_order }
 import ./puzzles
-import ./screens {
-  Seen, SeenRow, read_cards_played, read_lines_with_coat, read_message, read_numbers_on_table,
-  read_page, read_rows, read_screen, SeenPage,
+import ./tests/helpers/game {
+  Game, badges_up_to, message_after, page_after, screen_after, seen_after,
 }
-
-const left = "\x1b[D"
-const right = "\x1b[C"
-const up = "\x1b[A"
-const down = "\x1b[B"
-
-type Game { app: App = App.new(), session: ui.Session = ui.Session.new((80, 24)) }
-
-fn Game.frame(edit self) -> Frame {
-  edit app = @app
-  @session.render((edit provider) => with ui.View = edit provider { show(edit app) })
-}
-
-fn Game.screen(edit self) -> Text { @frame().text() }
-
-// Returns the text on the screen after these keys, once the coats have stopped moving.
-fn Game.press(edit self, keys: Str) -> Text {
-  @session.send_keys(keys, uses_alt: false)
-  loop {
-    screen = @screen()
-    wait = @session.next_timeout() else return screen
-    @session.advance(wait)
-  }
-}
-
-fn screen_after(keys: Str) -> Text {
-  var game = Game {}
-  game.press(keys)
+import ./tests/helpers/keys { down, left, right, up }
+import ./tests/helpers/model { Key }
+import ./tests/helpers/orders { every_order }
+import ./tests/helpers/pair { Pair }
+import ./tests/helpers/screens {
+  Seen, SeenPage, SeenRow, read_hinted_key, read_lines_with_coat, read_page, read_screen,
 }
 
 test "the first puzzle is won by handing out the larger coat first" {
@@ -173,9 +145,8 @@ test "following the hints wins every puzzle in both directions" {
   var game = Game {}
   for _ in 0..2 * puzzles.all.size {
     for _ in game.app.round.puzzle.cards {
-      screen = game.press("h")
-      hint = screen.cut_text("hand out the ").1 else screen.cut_text("take back ").1
-      _ = game.press((hint else panic("there's no hint")).first_bytes(1).lower_ascii())
+      _ = game.press("h")
+      _ = game.press(read_hinted_key(game.frame()) else panic("there's no hint"))
     }
 
     is_last = game.app.puzzle_index == puzzles.all.size - 1
@@ -258,12 +229,6 @@ test "q quits from the game, the rules, the page of deals and a small window" {
   expect game.session.has_quit()
 }
 
-fn seen_after(keys: Str) -> Seen {
-  var game = Game {}
-  _ = game.press(keys)
-  read_screen(game.frame())
-}
-
 test "the whole screen, with one of two cards of a size handed out" {
   expect seen_after("63" + right.repeat(7) + "91") == Seen {
     title: "8. Two for one",
@@ -304,112 +269,6 @@ test "going backward, the rows that are as they began are ticked" {
     SeenRow { name: "Cleo", marks: [3] },
     SeenRow { name: "Dev" },
   ]
-}
-
-// The game and its model, which get the same keys.
-type Pair { game: Game = Game {}, model: Model = Model {} }
-
-fn Pair.at_puzzle(index: Size) -> Pair {
-  var pair = Pair {}
-  pair.game.session.send_keys(right.repeat(index))
-  for _ in 0..index { pair.model.press(:right) }
-  pair
-}
-
-fn Pair.at_deal(number: deals.Number) -> Pair {
-  var pair = Pair {}
-  pair.press(:n)
-  for digit in "{number}".bytes {
-    pair.press(if digit == '0' { :zero } else { :number(digit - '0') })
-  }
-
-  pair.press(:enter)
-  pair
-}
-
-// Checks the whole screen after this key, and both ends of any flight that it starts.
-fn Pair.press(edit self, key: Key) {
-  before = @model.seen()
-  @model.press(key)
-  after = @model.seen()
-  @game.session.send_keys(key.typed())
-  first = @game.frame()
-  expect read_page(first) == @model.seen_page()
-  if @model.page is not none { return }
-
-  is_step = (key is :number(_) | :initial(_) | :undo | :backspace | :redo) and after != before
-  expect (@game.app.flight is not none) == is_step
-  if is_step {
-    last = @game.land()
-    if after.table.count(card => card is none) > before.table.count(card => card is none) {
-      check_flight(at_table: first, at_hook: last, earlier: before, later: after)
-    } else {
-      check_flight(at_table: last, at_hook: first, earlier: after, later: before)
-    }
-  }
-
-  frame = @game.frame()
-  expect read_screen(frame) == after
-  expect read_message(frame) == @model.message
-  check_talk_of_every_card(frame, @game.app.round.puzzle.cards)
-}
-
-// The model has the game's own wording, so agreeing with it doesn't make the words true.
-fn check_talk_of_every_card(frame: Frame, spread: [Coat]) {
-  words = frame.text().lower_ascii()
-  if words.contains("every card") or words.contains("all the cards") {
-    expect read_cards_played(frame).sorted() == spread
-  }
-}
-
-// Ends the flight, and returns its last frame. The others aren't drawn, to save time.
-fn Game.land(edit self) -> Frame {
-  loop {
-    var next = copy @app.flight else panic("a coat is in the air")
-    next.advance()
-    if next.has_landed() { break }
-    @app.advance_flight()
-  }
-
-  last = @frame()
-  @app.advance_flight()
-  last
-}
-
-// At one end of a flight the coat is over its own card's place, and the closet is as it was before
-// the coat was handed down. At the other, that place is empty and every coat is on its new hook.
-fn check_flight(at_table: Frame, at_hook: Frame, earlier: Seen, later: Seen) {
-  expect read_numbers_on_table(at_table, earlier.table.size) == earlier.table
-  expect hung_coats(read_rows(at_table)) == hung_coats(earlier.rows)
-  expect read_screen(at_hook).table == later.table
-  expect hung_coats(read_rows(at_hook)) == hung_coats(later.rows)
-}
-
-fn hung_coats(rows: [SeenRow]) -> List<(Text, List<Coat>)> {
-  rows.filter(row => not row.coats.is_empty()).map(row => (row.name, row.coats))
-}
-
-// The model can't choose a hint, but it knows how long one should stay on the screen.
-fn Pair.ask_for_hint(edit self) -> Text {
-  @game.session.send_keys("h")
-  @model.message = read_message(@game.frame())
-  @model.message
-}
-
-// Does what the hints on the screen say, and expects a win unless they say that there's no way.
-fn Pair.follow_hints(edit self) {
-  var has_moved = false
-  loop {
-    message = @ask_for_hint()
-    hint = (message.cut_text("hand out the ").1 else message.cut_text("take back ").1) else {
-      expect @model.is_won() or (message.contains("no way from here") and not has_moved)
-      return
-    }
-
-    key = @model.legal_keys().first_where(key => hint.lower_ascii().starts_with(key.typed()))
-    @press(key else panic("{message} That step can't be taken."))
-    has_moved = true
-  }
 }
 
 // Most keys are refused, so some actions choose among those that aren't.
@@ -561,17 +420,6 @@ test "a won deal offers the next, even once the twelve are all won" {
   expect read_screen(game.frame()) == pair.model.seen()
 }
 
-// The badges for both directions, of this many from the start of the catalog.
-fn badges_up_to(count: Size) -> List<Badge> {
-  Direction.all.flat_map(direction => List.filled_by(count, index => (index, direction)))
-}
-
-fn page_after(keys: Str) -> SeenPage? {
-  var game = Game {}
-  _ = game.press(keys)
-  read_page(game.frame())
-}
-
 fn coats_hung(seen: Seen) -> Int { seen.rows.sum(row => row.coats.size) }
 
 test "n opens a page, from which Easy begins at deal 1" {
@@ -709,12 +557,6 @@ test "winning the last of the twelve points to n, and deals don't count toward i
   var game = Game { app: App.new(Set.of(badges)) }
   _ = game.press("63")
   expect read_screen(game.frame()).status == "Just like the picture! {next}"
-}
-
-fn message_after(keys: Str) -> Text {
-  var game = Game {}
-  _ = game.press(keys)
-  read_message(game.frame())
 }
 
 fn check_nothing_to_redo(keys: Str) {

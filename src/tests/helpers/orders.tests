@@ -1,5 +1,5 @@
 // A helper for tests that try a puzzle's cards in every order.
-import ./closet { Coat }
+import ../../closet { Coat }
 
 // Orders that only swap two cards of the same size count as one.
 pub fn every_order(cards: [Coat]) -> List<List<Coat>> {

@@ -1,8 +1,8 @@
 // A slow, plain version of the game, for tests to compare the screen with. It's written from the
 // spec and the notes, and takes nothing from the real game but the puzzles and the deals.
-import ./closet { Coat }
-import ./deals
-import ./puzzles { Puzzle }
+import ../../closet { Coat }
+import ../../deals
+import ../../puzzles { Puzzle }
 import ./screens { Seen, SeenPage, SeenRow }
 
 const puzzle_count = puzzles.all.size

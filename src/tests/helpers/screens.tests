@@ -1,7 +1,7 @@
 // A helper for tests that reads the game back from a screen of 80 by 24, as a player would. It uses
 // none of the drawing code.
 import extra/tui { Frame }
-import ./closet { Coat }
+import ../../closet { Coat }
 
 // One line of the hallway, from left to right.
 pub data SeenRow {
@@ -68,6 +68,13 @@ pub fn read_page(frame: Frame) -> SeenPage? {
 
 // Returns the line that says what came of the last key.
 pub fn read_message(frame: Frame) -> Text { frame.text().lines()[20].trim() }
+
+// Returns the key that the hint says to press, or none if the message doesn't name a step.
+pub fn read_hinted_key(frame: Frame) -> Text? {
+  message = read_message(frame)
+  step = try (message.cut_text("hand out the ").1 else message.cut_text("take back ").1)
+  step.first_bytes(1).lower_ascii()
+}
 
 // A number or a tick that strays from its child's line shows up as a row with no name.
 pub fn read_rows(frame: Frame) -> List<SeenRow> {

@@ -9,7 +9,7 @@ import ./family
 import ./round { Direction }
 import ./stage
 
-const flight_tick = 35ms
+pub const flight_tick = 35ms
 
 const rules = """
   Hand out the cards in an order that makes the closet match the picture. Any order that gets there wins.

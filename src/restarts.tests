@@ -1,66 +1,23 @@
 // These tests start the real main many times on a simulated machine, whose games share a home.
 import extra/tui { Frame }
-import server/scenarios {
-  HostProcess, power_loss, read_file, remove_file, set_disk_fault, start_command, wait, write_file,
-}
+import server/scenarios { power_loss, read_file, remove_file, set_disk_fault, wait, write_file }
 import ./closet { Coat }
-import ./main
-import ./tests/helpers/keys { down, right }
+import ./tests/helpers/keys { down, left, right, up }
 import ./tests/helpers/model { Key, Model, Place }
-import ./tests/helpers/screens { read_hinted_key, read_message, read_page, read_screen }
+import ./tests/helpers/screens { read_message, read_page, read_screen }
+import ./tests/helpers/window {
+  Ending, Window, at_home, counts, disk_limit, file, heading, home, play, time_to_give_up,
+  time_to_open, warns,
+}
 
-const file = "/home/pat/.local/state/hand-me-down/badges.json"
 const slow_disk_message = "The disk is slow. Start the game again to see your saved badges."
-
-fn at_home(scene: fn()) {
-  scenarios.run(main.main, autostart: false, settings: ["HOME=/home/pat"], scene)
-}
-
-// A running game, and the terminal that shows it.
-type Window {
-  process: HostProcess,
-  pane: tui.Pane = tui.Pane.new(80, 24, 0),
-  bytes_shown: Size = 0,
-}
-
-fn Window.open() -> Window { Window { process: start_command("", has_terminal: true) } }
-
-// Returns the screen after these keys, once the coats have stopped moving.
-fn Window.press(edit self, keys: Str) -> Frame {
-  @process.type_text(keys)
-  wait(2s)
-  output = @process.terminal_output()
-  _ = @pane.push(output.bytes[@bytes_shown..])
-  @bytes_shown = output.size
-  @pane.frame(0)
-}
-
-fn Window.quit(self) {
-  @process.type_text("q")
-  expect @process.wait_for_exit(1s) == 0
-}
-
-// Plays a game of its own, and returns the screen from just before it quits.
-fn play(keys: Str) -> Frame {
-  var window = Window.open()
-  frame = window.press(keys)
-  window.quit()
-  frame
-}
-
-fn heading(frame: Frame) -> (Text, Text) {
-  seen = read_screen(frame)
-  (seen.title, seen.badges)
-}
-
-fn warns(frame: Frame) -> Bool { read_message(frame).ends_with("This badge wasn't saved.") }
 
 test "a badge outlasts a quit, and its round doesn't" with scenarios {
   at_home(() => {
     fresh = play("")
     _ = play("63")
     expect heading(play("")) == ("2. Room on the rail", "◐○○○○○○○○○○○")
-    expect play("\x1b[D").text() == fresh.text().replace("○".repeat(12), "◐○○○○○○○○○○○")
+    expect play(left).text() == fresh.text().replace("○".repeat(12), "◐○○○○○○○○○○○")
     expect read_message(fresh) == ""
   })
 }
@@ -115,7 +72,7 @@ test "two games that are open at once keep each other's badges" with scenarios {
 test "wins that are typed in one burst with the q are all saved" with scenarios {
   at_home(() => {
     window = Window.open()
-    window.process.type_text("63\r582\tabaq")
+    window.send("63\r582\tabaq")
     expect window.process.wait_for_exit(1s) == 0
     expect heading(play("")).1 == "◐●○○○○○○○○○○"
   })
@@ -141,9 +98,9 @@ test "a slow disk at the start isn't called a damaged file, and costs no badge" 
   at_home(() => {
     wins = [2, 3, 4].map(number => "\{\"puzzle\":{number},\"direction\":\"forward\"}")
     write_file(file, "\{\"wins\":[{wins.join(",")}]}")
-    set_disk_fault(:stalled("/home/pat"))
+    set_disk_fault(:stalled(home))
     var window = Window.open()
-    wait(3s)
+    wait(time_to_give_up)
     set_disk_fault(:ok)
     opened = window.press("")
     expect heading(opened) == ("1. First frost", "○○○○○○○○○○○○")
@@ -159,7 +116,7 @@ test "a slow disk at the start isn't called a damaged file, and costs no badge" 
 
 test "play goes on when the home is a plain file" with scenarios {
   at_home(() => {
-    write_file("/home/pat", "")
+    write_file(home, "")
     var window = Window.open()
     expect read_message(window.press("")) == ""
     won = window.press("63")
@@ -190,13 +147,13 @@ test "a full disk refuses only a new badge, which can be won again" with scenari
 test "play goes on when the disk has hung" with scenarios {
   at_home(() => {
     _ = play("\tba")
-    set_disk_fault(:stalled("/home/pat"))
+    set_disk_fault(:stalled(home))
     var window = Window.open()
-    wait(2s)
-    expect read_message(window.press("")) == slow_disk_message
-    window.process.type_text("63")
-    wait(2s)
-    expect read_message(window.press("")) == "Ada gets 3, Ben 6. This badge wasn't saved."
+    wait(time_to_give_up)
+    expect read_message(window.frame()) == slow_disk_message
+    window.send("63")
+    wait(time_to_give_up)
+    expect read_message(window.frame()) == "Ada gets 3, Ben 6. This badge wasn't saved."
     expect heading(window.press("\r")) == ("2. Room on the rail", "◐○○○○○○○○○○○")
     window.quit()
     set_disk_fault(:ok)
@@ -206,31 +163,31 @@ test "play goes on when the disk has hung" with scenarios {
 
 test "however far a save has got when the disk hangs, play goes on" with scenarios {
   at_home(() => {
-    write_file("/home/pat/.profile", "")
+    write_file("{home}/.profile", "")
     var window = Window.open()
-    wait(1s)
+    wait(time_to_open)
 
     // This spreads the save over most of a second, so that the hang can begin at each of its steps.
     set_disk_fault(:slow(100ms), optional: true)
-    window.process.type_text("63")
+    window.send("63")
     until_hang = 100ms * each(0..9)
     wait(until_hang)
 
     // A slow sync blocks its core here, just as a rename does on a real disk.
-    set_disk_fault(each(:slow(1m), :stalled("/home/pat")), optional: true)
-    wait(900ms - until_hang)
-    won = window.press("")
+    set_disk_fault(each(:slow(1m), :stalled(home)), optional: true)
+    wait(time_to_give_up - until_hang)
+    won = window.frame()
     expect won.text().contains("◐○○○○○○○○○○○")
     expect warns(won) or read_file(file) is not none
 
-    window.process.type_text("\r582")
-    wait(900ms)
-    won_again = window.press("")
+    window.send("\r582")
+    wait(time_to_give_up)
+    won_again = window.frame()
     expect won_again.text().contains("◐◐○○○○○○○○○○")
     expect read_message(won_again) == "Ada gets 2, Ben 5. This badge wasn't saved."
 
     (key, exit_code) = each(("q", 0), ("\x03", 130))
-    window.process.type_text(key)
+    window.send(key)
     expect window.process.wait_for_exit(500ms) == exit_code
   })
 }
@@ -239,14 +196,14 @@ test "play goes on when another game is stopped in the middle of a save" with sc
   at_home(() => {
     _ = play("\tba")
     var stopped = Window.open(), other = Window.open()
-    wait(1s)
+    wait(time_to_open)
     set_disk_fault(:slow(100ms))
-    stopped.process.type_text("63")
-    wait(150ms)
+    stopped.send("63")
+    wait(150ms)  // Its save is now under way.
     stopped.process.signal(:stop)
-    other.process.type_text(right + "582")
-    wait(2s)
-    expect read_message(other.press("")).ends_with("This badge wasn't saved.")
+    other.send(right + "582")
+    wait(time_to_give_up)
+    expect warns(other.frame())
     other.quit()
     stopped.end(:killed)
     expect heading(play("")).1 == "◑○○○○○○○○○○○"
@@ -256,30 +213,13 @@ test "play goes on when another game is stopped in the middle of a save" with sc
 test "a save that's under way is finished when the terminal closes" with scenarios {
   at_home(() => {
     window = Window.open()
-    wait(1s)
+    wait(time_to_open)
     set_disk_fault(:slow(100ms))
-    window.process.type_text("63")
-    wait(50ms)
+    window.send("63")
+    wait(50ms)  // Its save is now under way.
     window.end(each(:closed_terminal, :terminated, :ctrl_c))
     expect heading(play("")).1 == "◐○○○○○○○○○○○"
   })
-}
-
-// Does as the hints say until there are no more, and returns the screen from after the last step.
-fn Window.follow_hints(edit self) -> Frame {
-  var frame = @press("")
-  while not frame.text().contains("Just ") {
-    key = read_hinted_key(@press("h")) else panic("there's no hint")
-    frame = @press(key)
-  }
-
-  frame
-}
-
-// How many are won forward and backward, on each line of the page that n opens.
-fn counts(frame: Frame) -> List<(Int, Int)> {
-  page = read_page(frame) else panic("the page isn't open")
-  page.lines.map(((_, forward, backward)) => (forward, backward))
 }
 
 test "a deal's badge outlasts a quit, and isn't the puzzle's of that number" with scenarios {
@@ -375,7 +315,7 @@ test "a deal's badge that can't be saved is reported, and can be won again" with
 test "a badge that wasn't saved is saved by the next win" with scenarios {
   at_home(() => {
     var window = Window.open()
-    wait(1s)
+    wait(time_to_open)
     write_file(file, "\{")
     expect warns(window.press("63"))
     remove_file(file)
@@ -402,7 +342,7 @@ test "a win whose own badge is already saved still saves an earlier one" with sc
 test "saving an earlier badge keeps what another game has saved meanwhile" with scenarios {
   at_home(() => {
     var windows = [Window.open(), Window.open()]
-    wait(1s)
+    wait(time_to_open)
     write_file(file, "\{")
     expect warns(windows[0].press("63"))
     remove_file(file)
@@ -439,23 +379,9 @@ test "every win warns while the file is damaged, and quitting doesn't try again"
   })
 }
 
-type Ending = quit | ctrl_c | closed_terminal | terminated | killed
-
-fn Window.end(self, ending: Ending) {
-  match ending {
-    :quit => @quit()
-    :ctrl_c => @process.type_text("\x03")
-    :closed_terminal => @process.signal(:hup)
-    :terminated => @process.signal(:term)
-    :killed => @process.signal(:kill)
-  }
-
-  expect @process.wait_for_exit(1s) is not none
-}
-
 // A game that shows a win with no warning has promised that the badge is saved.
-fn Window.has_promised(edit self) -> Bool {
-  screen = @press("").text()
+fn has_promised(frame: Frame) -> Bool {
+  screen = frame.text()
   screen.contains("Just like the picture!") and not screen.contains("wasn't saved")
 }
 
@@ -463,11 +389,16 @@ test "whatever fails while two games save, no badge is lost or made up" with sce
   at_home(() => {
     earlier = if each(false, true) { heading(play("\tba")).1 } else { "○".repeat(12) }
     var first = Window.open(), second = Window.open()
-    wait(1s)
+    wait(time_to_open)
     promised = simulate(() => {
-      first.process.type_text(right + "582")
-      second.process.type_text(right + right + "74916")
-      [first.has_promised(), second.has_promised()]
+      first.send(right + "582")
+      second.send(right + right + "74916")
+      wait(time_to_give_up)
+      first_frame = first.frame()
+
+      // The second game is seen later, so that a late save or a late fault has time to happen.
+      wait(disk_limit)
+      [has_promised(first_frame), has_promised(second.frame())]
     })
 
     power_loss()
@@ -484,13 +415,13 @@ test "whatever fails while two games save, no badge is lost or made up" with sce
 }
 
 // From anywhere, these keys open puzzle 1, so long as it hasn't been won.
-const to_first = "n\x1b[A\x1b[A\x1b[A\r"
+const to_first = "n{up}{up}{up}\r"
 
 // A win, with the keys that make it from puzzle 1, and what the file then lists.
 table Feat    | keys: Str           | entry: Str {
-  second      | "\x1b[Cr582"        | `{"puzzle":2,"direction":"forward"}`
-  second_back | "\t\x1b[Craba"      | `{"puzzle":2,"direction":"backward"}`
-  last        | "\x1b[Dr7968263"    | `{"puzzle":12,"direction":"forward"}`
+  second      | "{right}r582"       | `{"puzzle":2,"direction":"forward"}`
+  second_back | "\t{right}raba"     | `{"puzzle":2,"direction":"backward"}`
+  last        | "{left}r7968263"    | `{"puzzle":12,"direction":"forward"}`
   deal        | "\tn3000\rraacdcba" | `{"deal":3000,"direction":"backward"}`
 }
 
@@ -498,28 +429,30 @@ type Trouble = no_trouble | damaged | full | syncs_fail | last_sync_fails | sync
 type Attempt = (Feat, Trouble)
 type Attempts = List<Attempt> where it.size <= 5
 
+const slow_sync = disk_limit + 3s
+
 // Wins while the trouble lasts, and returns whether the game warned.
-fn Window.win_during(edit self, feat: Feat, trouble: Trouble) -> Bool {
+fn win_during(edit window: Window, feat: Feat, trouble: Trouble) -> Bool {
   sound = read_file(file) else panic("the file is gone")
   fault: scenarios.DiskFault = match trouble {
     :no_trouble | :damaged => :ok
     :full => :full
     :syncs_fail => :error
     :last_sync_fails => :error_after(2)  // The third comes after the rename.
-    :sync_hangs => :slow(5s)
-    :hung => :stalled("/home/pat")
+    :sync_hangs => :slow(slow_sync)
+    :hung => :stalled(home)
   }
 
   if trouble == :damaged { write_file(file, "\{") }
   set_disk_fault(fault, optional: true)
-  @process.type_text(to_first + feat.keys)
-  wait(4s)
-  won = @press("")
+  window.send(to_first + feat.keys)
+  wait(slow_sync)  // A late sync mustn't reach into the next attempt.
+  won = window.press("")
   expect read_screen(won).status.starts_with("Just ")
 
   set_disk_fault(:ok)
   if trouble == :damaged { write_file(file, sound) }
-  if feat.keys.starts_with("\t") { _ = @press("\t") }
+  if feat.keys.starts_with("\t") { _ = window.press("\t") }
   warns(won)
 }
 
@@ -532,10 +465,10 @@ fn check_attempts(attempts: [Attempt]) {
   at_home(() => {
     write_file(file, `{"wins":[]}`)
     var window = Window.open(), won = Set<Feat>(), safe = Set<Feat>()
-    wait(1s)
+    wait(time_to_open)
     for (feat, trouble) in attempts {
       earlier = saved_feats()
-      has_warned = window.win_during(feat, trouble)
+      has_warned = win_during(edit window, feat, trouble)
       won.add(feat)
       if trouble == :no_trouble { safe.add_all(won) }
       saved = saved_feats()
@@ -611,7 +544,7 @@ fn keys_for(moves: [Move], edit model: Model) -> Text {
 test "each game begins with just the badges won before it" (visits: Visits) with scenarios {
   at_home(() => {
     var windows = [Window.open(), Window.open()], models = [Model {}, Model {}], won = Set<Place>()
-    wait(1s)
+    wait(time_to_open)
     for visit in visits {
       edit window = windows[Int(visit.is_second)]
       edit model = models[Int(visit.is_second)]

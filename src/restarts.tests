@@ -1,6 +1,7 @@
 // These tests start the real main many times on a simulated machine, whose games share a home.
 import extra/tui { Frame }
 import server/scenarios { power_loss, read_file, remove_file, set_disk_fault, wait, write_file }
+import /test/badge_files { Entry, damaged_file, deal, file_with, file_with_all_but, puzzle }
 import ./closet { Coat }
 import ./tests/helpers/keys { down, left, right, up }
 import ./tests/helpers/model { Key, Model, Place }
@@ -96,8 +97,7 @@ test "what can't be understood is reported, and left alone even after a win" wit
 
 test "a slow disk at the start isn't called a damaged file, and costs no badge" with scenarios {
   at_home(() => {
-    wins = [2, 3, 4].map(number => "\{\"puzzle\":{number},\"direction\":\"forward\"}")
-    write_file(file, "\{\"wins\":[{wins.join(",")}]}")
+    write_file(file, file_with([2, 3, 4].map(number => puzzle(number, :forward))))
     set_disk_fault(:stalled(home))
     var window = Window.open()
     wait(time_to_give_up)
@@ -250,7 +250,7 @@ test "a deal is the same with other badges, on another day and by another way" w
 
 test "two games add a puzzle and a deal to what was saved before there were deals" with scenarios {
   at_home(() => {
-    write_file(file, `{"wins":[{"puzzle":1,"direction":"forward"}]}`)
+    write_file(file, file_with([puzzle(1, :forward)]))
     var windows = [Window.open(), Window.open()]
     for edit window in windows {
       opened = window.press("")
@@ -270,19 +270,7 @@ test "two games add a puzzle and a deal to what was saved before there were deal
 
 test "the last badge of all is saved with the others" with scenarios {
   at_home(() => {
-    var wins = List<Text>(), deal_wins = List<Text>()
-    for direction in ["forward", "backward"] {
-      for number in 1..=12 {
-        wins.push("\{\"puzzle\":{number},\"direction\":\"{direction}\"}")
-      }
-
-      for number in 1..=3000 {
-        deal_wins.push("\{\"deal\":{number},\"direction\":\"{direction}\"}")
-      }
-    }
-
-    _ = deal_wins.pop()
-    write_file(file, "\{\"wins\":[{wins.join(",")}],\"deal_wins\":[{deal_wins.join(",")}]}")
+    write_file(file, file_with_all_but(deal(3000, :backward)))
     var window = Window.open()
     opened = window.press("")
     expect heading(opened) == ("1. First frost", "●".repeat(12)) and read_message(opened) == ""
@@ -316,7 +304,7 @@ test "a badge that wasn't saved is saved by the next win" with scenarios {
   at_home(() => {
     var window = Window.open()
     wait(time_to_open)
-    write_file(file, "\{")
+    write_file(file, damaged_file)
     expect warns(window.press("63"))
     remove_file(file)
     expect not warns(window.press("\r582"))
@@ -330,7 +318,7 @@ test "a win whose own badge is already saved still saves an earlier one" with sc
     var window = Window.open()
     _ = window.press("63")
     sound = read_file(file) else panic("nothing was saved")
-    write_file(file, "\{")
+    write_file(file, damaged_file)
     expect warns(window.press("\tba"))
     write_file(file, sound)
     expect not warns(window.press("\tr63"))
@@ -343,7 +331,7 @@ test "saving an earlier badge keeps what another game has saved meanwhile" with 
   at_home(() => {
     var windows = [Window.open(), Window.open()]
     wait(time_to_open)
-    write_file(file, "\{")
+    write_file(file, damaged_file)
     expect warns(windows[0].press("63"))
     remove_file(file)
     _ = windows[1].press(right + "582")
@@ -367,7 +355,7 @@ test "a file that's deleted during a game gets back just that game's wins" with 
 
 test "every win warns while the file is damaged, and quitting doesn't try again" with scenarios {
   at_home(() => {
-    write_file(file, "\{")
+    write_file(file, damaged_file)
     var window = Window.open()
     expect read_message(window.press("")) == "The saved badges couldn't be read."
     expect read_message(window.press("63")) == "Ada gets 3, Ben 6. This badge wasn't saved."
@@ -375,7 +363,7 @@ test "every win warns while the file is damaged, and quitting doesn't try again"
     is_deleted = each(false, true)
     if is_deleted { remove_file(file) }
     window.quit()
-    if is_deleted { expect read_file(file) is none } else { expect read_file(file) == "\{" }
+    if is_deleted { expect read_file(file) is none } else { expect read_file(file) == damaged_file }
   })
 }
 
@@ -418,11 +406,11 @@ test "whatever fails while two games save, no badge is lost or made up" with sce
 const to_first = "n{up}{up}{up}\r"
 
 // A win, with the keys that make it from puzzle 1, and what the file then lists.
-table Feat    | keys: Str           | entry: Str {
-  second      | "{right}r582"       | `{"puzzle":2,"direction":"forward"}`
-  second_back | "\t{right}raba"     | `{"puzzle":2,"direction":"backward"}`
-  last        | "{left}r7968263"    | `{"puzzle":12,"direction":"forward"}`
-  deal        | "\tn3000\rraacdcba" | `{"deal":3000,"direction":"backward"}`
+table Feat    | keys: Str           | entry: Entry {
+  second      | "{right}r582"       | puzzle(2, :forward)
+  second_back | "\t{right}raba"     | puzzle(2, :backward)
+  last        | "{left}r7968263"    | puzzle(12, :forward)
+  deal        | "\tn3000\rraacdcba" | deal(3000, :backward)
 }
 
 type Trouble = no_trouble | damaged | full | syncs_fail | last_sync_fails | sync_hangs | hung
@@ -443,7 +431,7 @@ fn win_during(edit window: Window, feat: Feat, trouble: Trouble) -> Bool {
     :hung => :stalled(home)
   }
 
-  if trouble == :damaged { write_file(file, "\{") }
+  if trouble == :damaged { write_file(file, damaged_file) }
   set_disk_fault(fault, optional: true)
   window.send(to_first + feat.keys)
   wait(slow_sync)  // A late sync mustn't reach into the next attempt.
@@ -458,12 +446,12 @@ fn win_during(edit window: Window, feat: Feat, trouble: Trouble) -> Bool {
 
 fn saved_feats() -> Set<Feat> {
   text = read_file(file) else panic("the file is gone")
-  Set.of(Feat.all.filter(feat => text.contains(feat.entry)))
+  Set.of(Feat.all.filter(feat => text.contains(feat.entry.json())))
 }
 
 fn check_attempts(attempts: [Attempt]) {
   at_home(() => {
-    write_file(file, `{"wins":[]}`)
+    write_file(file, file_with([]))
     var window = Window.open(), won = Set<Feat>(), safe = Set<Feat>()
     wait(time_to_open)
     for (feat, trouble) in attempts {

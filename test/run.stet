@@ -6,6 +6,7 @@ import net
 import settings
 import tasks
 import extra/tui
+import ./badge_files
 
 const leave_full_screen = "\x1b[?1049l"
 
@@ -78,20 +79,9 @@ fn play_and_kill(home: Path) {
 // Begins with every badge but that of deal 3000 backward, wins it, undoes and redoes every step,
 // and then opens every Hard deal.
 fn play_the_largest(home: Path) {
-  var wins = List<Text>(), deal_wins = List<Text>()
-  for direction in ["forward", "backward"] {
-    for number in 1..=12 {
-      wins.push("\{\"puzzle\":{number},\"direction\":\"{direction}\"}")
-    }
-
-    for number in 1..=3000 {
-      deal_wins.push("\{\"deal\":{number},\"direction\":\"{direction}\"}")
-    }
-  }
-
-  last = deal_wins.pop() else panic("there are deals")
+  last = badge_files.deal(3000, :backward)
   file: Path = "{home}/.local/state/hand-me-down/badges.json"
-  io.save(file, "\{\"wins\":[{wins.join(",")}],\"deal_wins\":[{deal_wins.join(",")}]}")
+  io.save(file, badge_files.file_with_all_but(last))
 
   child = start(home)
   terminal = Exec.stream(child, :input) else panic("it has no terminal")
@@ -99,7 +89,7 @@ fn play_the_largest(home: Path) {
   wait_for(terminal, edit screen, "●●●●●●●●●●●●")
   terminal.add("\tn3000\raacdcba".bytes)
   wait_for(terminal, edit screen, "Just as it began!")
-  if not io.read_text(file).contains(last) { panic("the last badge wasn't saved") }
+  if not io.read_text(file).contains(last.json()) { panic("the last badge wasn't saved") }
 
   terminal.add("uuuuuuu".bytes)
   wait_for(terminal, edit screen, "Whose last coat goes back?")

@@ -13,6 +13,7 @@ fn main() {
   io.with_temp_folder(badges_outlast_a_quit_and_a_kill)
   io.with_temp_folder(the_largest_file_and_deals_work)
   io.with_temp_folder(a_link_out_of_the_folder_is_refused)
+  io.with_temp_folder(a_link_within_the_folder_works)
   io.with_temp_folder(a_linked_folder_works)
 
   _ = exec.output("strace -o /dev/null true", timeout: 10s) catch _ {
@@ -71,6 +72,24 @@ fn a_link_out_of_the_folder_is_refused(home: Path) {
   ])
   if not io.is_same_file(file_in(home), elsewhere) { panic("the link was replaced") }
   if io.read_text(elsewhere) != text { panic("it wrote outside its folder") }
+}
+
+fn a_link_within_the_folder_works(home: Path) {
+  play_and_quit(home, [("", "First frost"), ("63", "◐○○○○○○○○○○○")])
+  io.rename(file_in(home), "{folder_in(home)}/kept.json")
+  file_details.make_symlink_below(
+    io.Folder.open_to_edit(folder_in(home)),
+    "badges.json",
+    "kept.json",
+  )
+
+  var game = Game.start(home)
+  game.play([("", "2. Room on the rail"), ("582", "◐◐○○○○○○○○○○"), ("", "Ada gets 2, Ben 5.")])
+  if game.shows("wasn't saved") { panic("it warned") }
+  game.quit()
+
+  if file_details.link_target(file_in(home)) != "kept.json" { panic("the link was changed") }
+  play_and_quit(home, [("", "3. Cleo's turn"), ("", "◐◐○○○○○○○○○○")])
 }
 
 fn a_linked_folder_works(home: Path) {
@@ -153,12 +172,14 @@ fn Game.start_by(command: Command, home: Path) -> Game {
 fn Game.play(edit self, turns: [(Str, Str)]) {
   for (keys, text) in turns {
     @terminal.add(keys.bytes)
-    while not @screen.frame(0).text().contains(text) {
+    while not @shows(text) {
       output = @next_output() catch _ { none }
       _ = @screen.push(output else panic("it didn't show {text}, but {@screen.frame(0).text()}"))
     }
   }
 }
+
+fn Game.shows(self, text: Str) -> Bool { @screen.frame(0).text().contains(text) }
 
 // Returns none once the game has ended, and fails if it's silent for too long.
 fn Game.next_output(self) -> List<u8>? { tasks.limit_waits(10s, () => @terminal.next()) }

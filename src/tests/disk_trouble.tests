@@ -3,7 +3,7 @@ import extra/tui { Frame }
 import server/scenarios { power_loss, read_file, remove_file, set_disk_fault, wait, write_file }
 import /test/badge_files { damaged_file, file_with, puzzle }
 import ./helpers/keys { right }
-import ./helpers/screens { read_message }
+import ./helpers/screens { read_message, read_screen }
 import ./helpers/window {
   Window, at_home, counts, disk_limit, file, heading, home, play, time_to_give_up, time_to_open,
   warns,
@@ -38,6 +38,24 @@ test "every win warns while the file is damaged, and quitting doesn't try again"
     if is_deleted { remove_file(file) }
     window.quit()
     if is_deleted { expect read_file(file) is none } else { expect read_file(file) == damaged_file }
+  })
+}
+
+test "a file of 512 KB is read, and one byte more counts as damage" with scenarios {
+  at_home(() => {
+    largest = file_with([puzzle(1, :forward)]).pad_end(524_288)
+    write_file(file, largest)
+    opened = play("")
+    expect heading(opened) == ("2. Room on the rail", "◐○○○○○○○○○○○") and read_message(opened) == ""
+
+    write_file(file, largest + " ")
+    var window = Window.open()
+    refused = window.press("")
+    expect heading(refused) == ("1. First frost", "○○○○○○○○○○○○")
+    expect read_message(refused) == "The saved badges couldn't be read."
+    expect warns(window.press("63"))
+    window.quit()
+    expect read_file(file) == largest + " "
   })
 }
 
@@ -152,6 +170,42 @@ test "however far a save has got when the disk hangs, play goes on" with scenari
     (key, exit_code) = each(("q", 0), ("\x03", 130))
     window.send(key)
     expect window.process.wait_for_exit(500ms) == exit_code
+  })
+}
+
+const slow_sync = 4s
+
+// Types these keys while every sync is slow, and returns just before the limit is up.
+fn open_and_send_while_syncs_are_slow(keys: Str) -> Window {
+  window = Window.open()
+  wait(time_to_open)
+  set_disk_fault(:slow(slow_sync))
+  window.send(keys)
+  wait(disk_limit - 100ms)
+  window
+}
+
+test "keys that are typed while a win is being saved take effect when it shows" with scenarios {
+  at_home(() => {
+    var window = open_and_send_while_syncs_are_slow("63\r5")
+    expect heading(window.frame()) == ("1. First frost", "○○○○○○○○○○○○")
+    shown = window.press("")
+    expect heading(shown) == ("2. Room on the rail", "◐○○○○○○○○○○○")
+    expect read_screen(shown).table_note == "So far 5" and read_message(shown) == "Ada gets 5."
+    window.quit()
+  })
+}
+
+test "q waits its turn while a win is being saved" with scenarios {
+  at_home(() => {
+    back_to_normal_screen = "\x1b[?1049l"
+    window = open_and_send_while_syncs_are_slow("63q")
+    expect not window.process.terminal_output().contains(back_to_normal_screen)
+    wait(500ms)
+    expect window.process.terminal_output().contains(back_to_normal_screen)
+
+    // The process can't end until its sync does.
+    expect window.process.wait_for_exit(slow_sync) == 0
   })
 }
 

@@ -50,8 +50,10 @@ test "both directions leave the same pencil marks" {
   expect screen.contains("Ada            1─3─██") and screen.contains("Ben              2─██")
 }
 
+fn story_after(keys: Str) -> Text { screen_after(keys).lines()[1].trim() }
+
 test "puzzle 6's story leaves out Dev, who has no coats in its picture" {
-  expect screen_after(right.repeat(5)).lines()[1].trim()
+  expect story_after(right.repeat(5))
     == "Ben and Cleo each want a pair, and Ada wants one more than that."
 }
 
@@ -61,4 +63,43 @@ test "the two lines of keys name y and all the others" {
     " u undo  y redo  r restart  h hint",
     " Tab {other_way}  ←→ puzzle  n deals  ? rules  q quit",
   ]
+}
+
+test "going backward, the rule takes the place of a puzzle's story or a deal's odds" {
+  backward = "Backward: a child's last coat goes up a row, and bumps the next smaller one."
+  expect story_after("\t") == backward
+  expect story_after("\t\t") == "A new coat goes to Ada, and bumps her next larger one down to Ben."
+  expect story_after("\t\tn1417\r\t") == backward
+}
+
+// The top line of each coat that hangs between two columns of the hallway.
+fn coats_drawn(keys: Str, from: Size, to: Size) -> List<Text> {
+  screen_after(keys).lines()[7..20].flat_map(line => {
+    cells = line.pad_end(80).char_list()[from..to].map(cell => "{cell}").join("")
+    cells.words().filter(word => word.bytes.any(byte => byte.is_digit())).map(word => "{word}")
+  })
+}
+
+fn on_rails_after(keys: Str) -> List<Text> { coats_drawn(keys, 22, 56) }
+
+fn in_picture_after(keys: Str) -> List<Text> { coats_drawn(keys, 58, 79) }
+
+test "a row of five coats is large, and a row of six is small" {
+  keys = right.repeat(3) + "13456"
+  expect on_rails_after(keys) == ["▟█1█▙", "▟█3█▙", "▟█4█▙", "▟█5█▙", "▟█6█▙"]
+  expect on_rails_after(keys + "8") == ["▟1▙", "▟3▙", "▟4▙", "▟5▙", "▟6▙", "▟8▙"]
+}
+
+test "every coat is a tag for as long as there's a fifth child" {
+  keys = right.repeat(3) + "9865"
+  large: List<Text> = ["▟█5█▙", "▟█6█▙", "▟█8█▙", "▟█9█▙"]
+  expect on_rails_after(keys) == large
+
+  expect screen_after(keys + "4").contains("\n Eli ")
+  expect on_rails_after(keys + "4") == ["▐4▌", "▐5▌", "▐6▌", "▐8▌", "▐9▌"]
+  expect in_picture_after(keys + "4") == ["▐1▌", "▐4▌", "▐3▌", "▐6▌", "▐5▌", "▐9▌", "▐8▌"]
+
+  expect seen_after(keys + "4u").rows.map(row => row.name) == ["Ada", "Ben", "Cleo", "Dev"]
+  expect on_rails_after(keys + "4u") == large
+  expect in_picture_after(keys + "4u") == ["▟1▙", "▟4▙", "▟3▙", "▟6▙", "▟5▙", "▟9▙", "▟8▙"]
 }

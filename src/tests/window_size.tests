@@ -26,3 +26,14 @@ test "a small window redoes nothing, and the step is there when there's room aga
   game.session.resize((80, 24))
   expect game.press("") == screen_after("6u") and game.press("y") == screen_after("6")
 }
+
+test "the game is in the middle of a larger window, with blanks all around it" {
+  (size, columns, lines) = each(((100, 30), 10, 3), ((81, 25), 0, 0))
+  var game = Game {}
+  game.session.resize(size)
+  moved = screen_after("6").lines().map(line => {
+    if line.is_empty() { "" } else { " ".repeat(columns) + line }
+  })
+
+  expect game.press("6").trim_end() == "\n".repeat(lines) + moved.join("\n")
+}

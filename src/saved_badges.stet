@@ -1,15 +1,12 @@
 // The file that keeps the badges from one game to the next. Several games may share it.
 import cores
 import io
-import json { Json }
 import settings
 import tasks
 import server/mailbox
 import ./app { Badge }
+import ./badge_format
 import ./catalog
-import ./deals
-import ./puzzles
-import ./round { Direction }
 
 // The game waits for the disk, but no longer than this, since it may have hung or another game may
 // have been suspended in the middle of a save.
@@ -21,18 +18,6 @@ const time_to_stop_writer = 100ms
 // Every badge together takes about 220 KB, so a file that's larger than this isn't the game's.
 const max_bytes = 512 * 1024
 
-// Puzzles and deals are numbered as on the screen.
-data Win { puzzle: Int, direction: Direction }
-data DealWin { deal: Int, direction: Direction }
-data Contents { wins: List<Win>, deal_wins: List<DealWin> = [] }
-
-// Until a deal is won, a game from before there were deals can still read the file.
-Contents is Json {
-  is_saved = true
-  omits_defaults = true
-}
-
-pub data UnknownPuzzle {}
 pub data NotWritten {}
 
 // Carries a request from `add` to the core that writes the file, which replies whether it did.
@@ -107,7 +92,11 @@ fn write(request: Request) {
     // A save that failed at its last step has put its badges in the file, but hasn't synced them.
     if request.badges.is_empty() { return io.sync(folder) }
     io.make_folders(folder)
-    io.update("{folder}/badges.json", max_bytes, bytes => with_badges(bytes, request.badges))
+    io.update(
+      "{folder}/badges.json",
+      max_bytes,
+      bytes => badge_format.with_badges(bytes, request.badges),
+    )
   })
 }
 
@@ -121,7 +110,7 @@ fn read_badges(folder: Path) -> Set<Badge> {
     fail e
   }
 
-  badges_in(bytes)
+  badge_format.badges_in(bytes)
 }
 
 fn state_folder() -> Path? {
@@ -129,104 +118,4 @@ fn state_folder() -> Path? {
   chosen = settings.path("XDG_STATE_HOME/hand-me-down")
   if chosen is some(folder) and folder.display().starts_with("/") { return chosen }
   settings.path("HOME/.local/state/hand-me-down")
-}
-
-fn parse(bytes: [u8]) -> Contents {
-  contents = json.decode_saved<Contents>(bytes)
-  if not contents.wins.all(win => 1 <= win.puzzle <= puzzles.all.size) { fail UnknownPuzzle {} }
-  if not contents.deal_wins.all(win => 1 <= win.deal <= deals.count) { fail UnknownPuzzle {} }
-  contents
-}
-
-fn badges_in(bytes: [u8]) -> Set<Badge> {
-  claim succeeds == any contents: Contents { reads_as(bytes, contents) }
-  claim every contents: Contents {
-    if reads_as(bytes, contents) {
-      succeeds and every badge: Badge { result.has(badge) == lists(contents, badge) }
-    }
-  }
-
-  var badges = Set<Badge>()
-  Contents { wins, deal_wins } = parse(bytes)
-  for at, win in wins {
-    invariant every badge: Badge { badges.has(badge) == lists_puzzle(wins[..at], badge) }
-
-    badges.add((win.puzzle - 1, win.direction))
-  }
-
-  for at, win in deal_wins {
-    invariant every badge: Badge {
-      badges.has(badge) == (lists_puzzle(wins, badge) or lists_deal(deal_wins[..at], badge))
-    }
-
-    badges.add((catalog.index_of_deal(win.deal), win.direction))
-  }
-
-  badges
-}
-
-fn with_badges(bytes: [u8]?, badges: [Badge]) -> List<u8> {
-  require every badge in badges { badge.0 < catalog.size }
-
-  // What can't be understood is never replaced. Otherwise, what's written can be read back, and has
-  // these badges, the earlier ones and no others.
-  claim succeeds == any before: Contents { held(bytes, before) }
-  claim every before: Contents {
-    if held(bytes, before) {
-      succeeds and any after: Contents {
-        reads_as(result, after) and every other: Badge {
-          lists(after, other) == (badges.has(other) or lists(before, other))
-        }
-      }
-    }
-  }
-
-  var contents = if bytes is some(saved) { parse(saved) } else { Contents { wins: [] } }
-  spec earlier = contents
-  for at, (index, direction) in badges {
-    invariant is_known(contents)
-    invariant every other: Badge {
-      lists(contents, other) == (badges[..at].has(other) or lists(earlier, other))
-    }
-
-    match catalog.deal_at(index) {
-      some(deal) => contents.deal_wins.push_unique(DealWin { deal, direction })
-      none => contents.wins.push_unique(Win { puzzle: index + 1, direction })
-    }
-  }
-
-  json.encode(contents).into_bytes()
-}
-
-// The rest of this file defines the words that claims use.
-
-spec fn reads_as(bytes: [u8], contents: Contents) -> Bool {
-  is_utf8(json.unmarked(bytes))
-    and json.means_as_saved(json.unmarked(bytes), contents)
-    and is_known(contents)
-}
-
-spec fn is_known(contents: Contents) -> Bool {
-  (every win in contents.wins { 1 <= win.puzzle <= puzzles.all.size })
-    and every win in contents.deal_wins { 1 <= win.deal <= deals.count }
-}
-
-// A missing file has no wins.
-spec fn held(bytes: [u8]?, contents: Contents) -> Bool {
-  if bytes is some(saved) { return reads_as(saved, contents) }
-  contents.wins.is_empty() and contents.deal_wins.is_empty()
-}
-
-spec fn lists(contents: Contents, badge: Badge) -> Bool {
-  lists_puzzle(contents.wins, badge) or lists_deal(contents.deal_wins, badge)
-}
-
-spec fn lists_puzzle(wins: [Win], badge: Badge) -> Bool {
-  any win in wins { win.puzzle == badge.0 + 1 and win.direction == badge.1 }
-}
-
-spec fn lists_deal(wins: [DealWin], badge: Badge) -> Bool {
-  any win in wins {
-    puzzles.all.size + win.deal == badge.0 + 1 and win.direction == badge.1
-  }
 }

@@ -1,4 +1,8 @@
+import json
 import system { FakeDisk, FakeEnv, FakeLog }
+import /test/badge_files
+import ./badge_format { NotInCatalog }
+import ./round { Direction }
 
 const file = "/home/pat/.local/state/hand-me-down/badges.json"
 
@@ -34,14 +38,8 @@ test "a deal's badge is kept apart from those of the puzzles, which an earlier g
 }
 
 test "there's room for every badge, even if the file has been laid out for reading" {
-  var contents = Contents { wins: [] }
-  for direction in Direction.all {
-    for puzzle in 1..=12 { contents.wins.push(Win { puzzle, direction }) }
-    for deal in 1..=3000 { contents.deal_wins.push(DealWin { deal, direction }) }
-  }
-
-  _ = contents.deal_wins.pop()
-  Fs.files[file] = json.pretty(json.encode(contents)).into_bytes()
+  text = badge_files.file_with_all_but(badge_files.deal(3000, :backward))
+  Fs.files[file] = json.pretty(text).into_bytes()
   save((catalog.index_of_deal(3000), :backward))
   expect load().size == 2 * 3012
 }
@@ -80,8 +78,8 @@ test "what can't be understood is refused, and left as it is" {
     `{"wins":[],"deal_wins":[{"puzzle":1,"direction":"forward"}]}`,
   )
   Fs.files[file] = copy text.bytes
-  expect load() fails json.Error { .. } | UnknownPuzzle {}
-  expect save((0, :forward)) fails json.Error { .. } | UnknownPuzzle {}
+  expect load() fails json.Error { .. } | NotInCatalog {}
+  expect save((0, :forward)) fails json.Error { .. } | NotInCatalog {}
   expect Fs.files.keys() == [file] and Fs.files[file] == text
 }
 

@@ -7,13 +7,11 @@ import server/mailbox
 import ./app { Badge }
 import ./badge_format
 import ./catalog
+import ./writer_core
 
 // The game waits for the disk, but no longer than this, since it may have hung or another game may
 // have been suspended in the middle of a save.
 const time_limit = 2s
-
-// An idle writer stops at once, so one that takes longer than this is stuck on the disk.
-const time_to_stop_writer = 100ms
 
 // Every badge together takes about 220 KB, so a file that's larger than this isn't the game's.
 const max_bytes = 512 * 1024
@@ -24,34 +22,9 @@ pub data NotWritten {}
 pub locked port Writer = mailbox.Mailbox<Request, Bool>
 data Request { badges: List<Badge> } where every badge in badges { badge.0 < catalog.size }
 
-// Runs `play`, which may call `add`, and returns its exit code. Meanwhile the file is written on
-// another core, because a rename that hangs blocks its core even in `cores.without_blocking`.
-//
-// If that core is stuck when `play` ends, this can't return, so it ends the program with the code.
-// The runtime then puts the terminal back, and the save is no worse off than after a kill.
+// Runs `play`, which may call `add`, and returns its exit code.
 pub fn beside_writer(play: concurrent fn() -> u8) -> u8 {
-  (_, exit_code) = tasks.race(
-    // The writer outlasts a signal, since `add` does.
-    () => cores.each(2, core => if core == 1 { tasks.uncanceled(forever, run_writer) }),
-    () => {
-      code = play()
-      Writer.close()
-
-      // The writer's end cancels this sleep. So does a signal, which has a time limit of its own.
-      if tasks.sleep(time_to_stop_writer) is :woke { tasks.quit(code) }
-      code
-    },
-  )
-
-  exit_code
-}
-
-// Each write is canceled when its caller's time runs out.
-fn run_writer() {
-  mailbox.serve_each(Writer, request => {
-    write(request) catch _ { return false }
-    true
-  })
+  writer_core.run_beside(Writer, write, play)
 }
 
 // Fails with `cores.Interrupted` if time runs out, and in other ways if something is there that

@@ -12,7 +12,10 @@ with Env = FakeEnv { vars: Map.of_pairs([("HOME", "/home/pat")]), arguments: [] 
 
 fn save(badge: Badge, earlier: Set<Badge> = Set()) {
   with Writer = mailbox.new() {
-    tasks.cancel_when(() => add(badge, Set.of([badge]).union(earlier)), run_writer)
+    tasks.cancel_when(
+      () => add(badge, Set.of([badge]).union(earlier)),
+      () => writer_core.serve(Writer, write),
+    )
   }
 }
 

@@ -2,7 +2,7 @@
 // the screen.
 part proofs/app
 
-import ./catalog { Group }
+import ./catalog { Challenge, Group }
 import ./chooser { Chooser }
 import ./closet {
   Child, Coat, grown_row, handed_down, is_corner, max_children, returned_coat, taken_back,
@@ -14,20 +14,17 @@ import ./hints
 import ./puzzles
 import ./round { Direction, Round, Step, a_win_uses_the_whole_spread, coats_of }
 
-// The index of a puzzle or a deal in the catalog, and the direction in which it was won.
-pub type Badge = (Size, Direction)
-
 pub type App {
-  pub readonly puzzle_index: Size = 0,
+  pub readonly playing: Challenge,
   pub readonly round: Round,
   // The rounds that the player has left, so that looking at another loses nothing.
-  set_aside: Map<(Size, Direction), Round> = Map(),
+  set_aside: Map<Challenge, Round> = Map(),
   // The rounds that have been solved, even if they've been restarted since.
-  solved: Set<Badge>,
+  solved: Set<Challenge>,
   // Those of them that have been won in this game, which every win tries to save.
-  pub readonly won: Set<Badge> = Set(),
+  pub readonly won: Set<Challenge> = Set(),
   // The badge of a round that has just been won, until it's taken to be saved.
-  badge_to_save: Badge? = none,
+  badge_to_save: Challenge? = none,
   // What came of the last key.
   pub readonly message: Text = "",
   // The last step, until it has been shown.
@@ -36,96 +33,95 @@ pub type App {
   // The page for choosing what to play, while it's open.
   pub readonly chooser: Chooser? = none,
 }
-  // Each round is kept under its own puzzle and direction.
-  claim @puzzle_index < catalog.size and @round.puzzle == catalog.puzzle(@puzzle_index)
-  claim every key, round in @set_aside {
-    key.0 < catalog.size and round.puzzle == catalog.puzzle(key.0) and round.direction == key.1
-  }
+  // Each round is kept under its own challenge.
+  claim is_round_of(@round, @playing)
+  claim every challenge, round in @set_aside { is_round_of(round, challenge) }
   claim if @flight is some(flight) { not flight.has_landed() }
   // Only a step, an undo, a redo or a restart changes a round, and then only the one being played.
   claim every method { keeps_other_rounds(old self, self) }
   claim every method except [hand_out, unpick, undo, redo, restart] {
-    @round_at(old @puzzle_index, old @round.direction) == old @round
+    @round_of(old @playing) == old @round
   }
   claim every method except [change_puzzle, choose, open_deal, open_group, turn_around, go_to] {
-    @puzzle_index == old @puzzle_index and @round.direction == old @round.direction
+    @playing == old @playing
   }
   // A won round has its badge. A badge is never lost, and the only one that can be gained is that
   // of the round being played, once it's won.
-  claim if @round.is_solved() { @solved.has((@puzzle_index, @round.direction)) }
-  claim every key, round in @set_aside { not round.is_solved() or @solved.has(key) }
+  claim if @round.is_solved() { @solved.has(@playing) }
+  claim every challenge, round in @set_aside { not round.is_solved() or @solved.has(challenge) }
   claim every method {
-    every key: Badge {
-      @has_solved(key.0, key.1)
-        == ((old self).has_solved(key.0, key.1)
-          or (key == (@puzzle_index, @round.direction) and @round.is_solved()))
+    every badge: Challenge {
+      @has_solved(badge)
+        == ((old self).has_solved(badge) or (badge == @playing and @round.is_solved()))
     }
   }
   // Only a badge that has been won is saved, and none that this game has given is ever left out.
-  claim every badge in @won { @solved.has(badge) and badge.0 < catalog.size }
+  claim every badge in @won { @solved.has(badge) }
   claim if @badge_to_save is some(badge) { @won.has(badge) }
   claim every method {
-    every key: Badge {
-      if (old @won).has(key) or (@solved.has(key) and not (old @solved).has(key)) { @won.has(key) }
+    every badge: Challenge {
+      if (old @won).has(badge) or (@solved.has(badge) and not (old @solved).has(badge)) {
+        @won.has(badge)
+      }
     }
   }
 
 // Begins with the badges of earlier games, going forward at the first puzzle that has yet to be won
 // that way, or else at the first of all.
-pub fn App.new(take solved: Set<Badge> = Set()) -> App {
-  claim every key: Badge { result.has_solved(key.0, key.1) == (old solved).has(key) }
+pub fn App.new(take solved: Set<Challenge> = Set()) -> App {
+  claim every badge: Challenge { result.has_solved(badge) == (old solved).has(badge) }
   claim is_untouched(result.round) and result.set_aside.is_empty()
-  claim result.puzzle_index < puzzles.all.size and result.round.direction == :forward
-  claim every index in 0..result.puzzle_index { result.has_solved(index, :forward) }
-  claim if result.has_solved(result.puzzle_index, :forward) {
-    result.puzzle_index == 0 and result.has_solved_all(:forward)
+  claim result.playing.index < puzzles.all.size and result.playing.direction == :forward
+  claim every index in 0..result.playing.index {
+    result.has_solved(Challenge { index, direction: :forward })
   }
 
-  puzzle_index = first_to_play(solved, :twelve, :forward)
-  App { puzzle_index, round: new_round(puzzle_index, :forward), solved }
+  claim if result.has_solved(result.playing) {
+    result.playing.index == 0 and result.has_solved_all(:forward)
+  }
+
+  playing = first_to_play(solved, :twelve, :forward)
+  App { playing, round: new_round(playing), solved }
 }
 
-fn first_to_play(solved: Set<Badge>, group: Group, direction: Direction) -> Size {
+fn first_to_play(solved: Set<Challenge>, group: Group, direction: Direction) -> Challenge {
   for index in group.first()..group.end() {
-    if not solved.has((index, direction)) { return index }
+    challenge = Challenge { index, direction }
+    if not solved.has(challenge) { return challenge }
   }
 
-  group.first()
+  Challenge { index: group.first(), direction }
 }
 
-fn new_round(puzzle_index: Size, direction: Direction) -> Round {
-  require puzzle_index < catalog.size
-
+fn new_round(challenge: Challenge) -> Round {
   // No badge is given just for looking at a puzzle.
   claim not result.is_solved()
 
-  round = Round(catalog.puzzle(puzzle_index), direction)
+  round = Round(catalog.puzzle(challenge.index), challenge.direction)
   proof if round.is_solved() { a_win_uses_the_whole_spread(round) }
   round
 }
 
-pub fn App.has_solved(self, puzzle_index: Size, direction: Direction) -> Bool {
-  @solved.has((puzzle_index, direction))
-}
+pub fn App.has_solved(self, challenge: Challenge) -> Bool { @solved.has(challenge) }
 
 // This counts only the twelve.
 pub fn App.has_solved_all(self, direction: Direction) -> Bool {
-  claim result == every index in 0..puzzles.all.size { @solved.has((index, direction)) }
+  claim result == every index in 0..puzzles.all.size { @solved.has(Challenge { index, direction }) }
 
   for index in 0..puzzles.all.size {
-    if not @has_solved(index, direction) { return false }
+    if not @has_solved(Challenge { index, direction }) { return false }
   }
 
   true
 }
 
 pub fn App.count_solved(self, group: Group, direction: Direction) -> Int {
-  claim result
-    == range_list(group.first(), group.end()).count(index => @solved.has((index, direction)))
+  claim result == range_list(group.first(), group.end())
+    .count(index => @solved.has(Challenge { index, direction }))
 
   var count = 0
   for index in group.first()..group.end() {
-    if @has_solved(index, direction) { count += 1 }
+    if @has_solved(Challenge { index, direction }) { count += 1 }
   }
 
   count
@@ -140,14 +136,12 @@ pub fn App.hand_out(edit self, coat: Coat) {
     @round == before
   }
 
-  claim if @round != before and @round.is_solved() {
-    @badge_to_save == (@puzzle_index, @round.direction)
-  }
+  claim if @round != before and @round.is_solved() { @badge_to_save == @playing }
 
   if @round.direction == :backward {
     @message = "Going backward, you choose a child. Press Tab to hand out cards."
   } else if @round.hand_out(coat) {
-    @badge_to_save = award_badge(edit @solved, edit @won, @puzzle_index, @round)
+    @badge_to_save = award_badge(edit @solved, edit @won, @playing, @round)
     @show(flight_of_last_step(@round, :down))
   } else {
     @message = "There's no {coat} on the table."
@@ -165,15 +159,13 @@ pub fn App.unpick(edit self, child: Child) {
     @round == before
   }
 
-  claim if @round != before and @round.is_solved() {
-    @badge_to_save == (@puzzle_index, @round.direction)
-  }
+  claim if @round != before and @round.is_solved() { @badge_to_save == @playing }
 
   name = family.name(child)
   if @round.direction == :forward {
     @message = "New coats always go to Ada. Press Tab to unpick the picture."
   } else if @round.unpick(child) {
-    @badge_to_save = award_badge(edit @solved, edit @won, @puzzle_index, @round)
+    @badge_to_save = award_badge(edit @solved, edit @won, @playing, @round)
     @show(flight_of_last_step(@round, :up))
   } else if @round.turns_left() == 0 {
     @message = "There's no room on the table for another card."
@@ -186,19 +178,18 @@ pub fn App.unpick(edit self, child: Child) {
 
 // This can't be a method, since an App with a won round and no badge would break its claim.
 fn award_badge(
-  edit solved: Set<Badge>,
-  edit won: Set<Badge>,
-  puzzle_index: Size,
+  edit solved: Set<Challenge>,
+  edit won: Set<Challenge>,
+  playing: Challenge,
   round: Round,
-) -> Badge? {
+) -> Challenge? {
   if not round.is_solved() { return none }
-  badge = (puzzle_index, round.direction)
-  solved.add(badge)
-  won.add(badge)
-  badge
+  solved.add(playing)
+  won.add(playing)
+  playing
 }
 
-pub fn App.take_badge_to_save(edit self) -> Badge? { @badge_to_save.take() }
+pub fn App.take_badge_to_save(edit self) -> Challenge? { @badge_to_save.take() }
 
 // This follows the account of the winning step.
 pub fn App.report_unsaved_badge(edit self) { @message.add(" This badge wasn't saved.") }
@@ -237,9 +228,7 @@ pub fn App.redo(edit self) {
     else => @round.steps == before.steps and @round.closet == before.closet
   }
 
-  claim if @round.steps != before.steps and @round.is_solved() {
-    @badge_to_save == (@puzzle_index, @round.direction)
-  }
+  claim if @round.steps != before.steps and @round.is_solved() { @badge_to_save == @playing }
 
   step = @round.pop_undone() else {
     @message = "There's nothing to redo."
@@ -281,7 +270,7 @@ fn flight_of_last_step(round: Round, way: Way) -> Flight {
 pub fn App.restart(edit self) {
   claim is_untouched(@round)
 
-  @round = new_round(@puzzle_index, @round.direction)
+  @round = new_round(@playing)
   @message = ""
   @flight = none
 }
@@ -331,7 +320,7 @@ pub fn App.edit_chooser(edit self, change: fn(edit Chooser)) {
 
 // Opens what the page has chosen. The page stays open if it refuses the number that was typed.
 pub fn App.choose(edit self) {
-  claim @round.direction == old @round.direction
+  claim @playing.direction == old @playing.direction
 
   edit page = @chooser else return
   choice = page.submit() else return
@@ -342,7 +331,7 @@ pub fn App.choose(edit self) {
   }
 }
 
-pub fn App.group(self) -> Group { catalog.group_of(@puzzle_index) }
+pub fn App.group(self) -> Group { catalog.group_of(@playing.index) }
 
 // The first of a group follows its last.
 pub fn App.change_puzzle(edit self, offset: Int) {
@@ -350,45 +339,48 @@ pub fn App.change_puzzle(edit self, offset: Int) {
 
   spec before = (old self).group()
   claim @group() == before
-  claim (@puzzle_index - old @puzzle_index - offset).floor_mod(before.size()) == 0
-  claim @round.direction == old @round.direction
+  claim (@playing.index - old @playing.index - offset).floor_mod(before.size()) == 0
+  claim @playing.direction == old @playing.direction
 
   group = @group()
-  place = (@puzzle_index - group.first() + offset).floor_mod(group.size())
-  @go_to(group.first() + place, @round.direction)
+  place = (@playing.index - group.first() + offset).floor_mod(group.size())
+  @go_to(Challenge { ..@playing, index: group.first() + place })
 }
 
 pub fn App.open_deal(edit self, number: deals.Number) {
-  claim catalog.deal_at(@puzzle_index) == number and @round.direction == old @round.direction
+  claim catalog.deal_at(@playing.index) == number and @playing.direction == old @playing.direction
 
-  @go_to(catalog.index_of_deal(number), @round.direction)
+  @go_to(Challenge { ..@playing, index: catalog.index_of_deal(number) })
 }
 
 // Opens the group's first that has yet to be won in this direction, or else its first of all.
 fn App.open_group(edit self, group: Group) {
-  claim @group() == group and @round.direction == old @round.direction
-  claim every index in group.first()..@puzzle_index { @has_solved(index, @round.direction) }
-  claim if @has_solved(@puzzle_index, @round.direction) {
-    @puzzle_index == group.first()
-      and every index in group.first()..group.end() { @has_solved(index, @round.direction) }
+  claim @group() == group and @playing.direction == old @playing.direction
+  claim every index in group.first()..@playing.index {
+    @has_solved(Challenge { ..@playing, index })
   }
 
-  @go_to(first_to_play(@solved, group, @round.direction), @round.direction)
+  claim if @has_solved(@playing) {
+    @playing.index == group.first()
+      and every index in group.first()..group.end() { @has_solved(Challenge { ..@playing, index }) }
+  }
+
+  @go_to(first_to_play(@solved, group, @playing.direction))
 }
 
 pub fn App.turn_around(edit self) {
-  claim @puzzle_index == old @puzzle_index and @round.direction != old @round.direction
+  claim @playing.index == old @playing.index and @playing.direction != old @playing.direction
 
-  @go_to(@puzzle_index, if @round.direction == :forward { :backward } else { :forward })
+  direction: Direction = if @playing.direction == :forward { :backward } else { :forward }
+  @go_to(Challenge { ..@playing, direction })
 }
 
-fn App.go_to(edit self, puzzle_index: Size, direction: Direction) {
-  require puzzle_index < catalog.size
-  claim @puzzle_index == puzzle_index and @round.direction == direction
+fn App.go_to(edit self, challenge: Challenge) {
+  claim @playing == challenge
 
-  @set_aside[(@puzzle_index, @round.direction)] = @round
-  @round = @set_aside.swap_remove((puzzle_index, direction)) else new_round(puzzle_index, direction)
-  @puzzle_index = puzzle_index
+  @set_aside[@playing] = @round
+  @round = @set_aside.swap_remove(challenge) else new_round(challenge)
+  @playing = challenge
   @message = ""
   @flight = none
 }
@@ -405,18 +397,20 @@ spec fn can_give_back(round: Round, child: Child) -> Bool {
 
 spec fn is_untouched(round: Round) -> Bool { round.steps.is_empty() and round.undone.is_empty() }
 
-// The round that's kept for this puzzle and direction, or none if the player hasn't been there.
-spec fn App.round_at(self, index: Size, direction: Direction) -> Round? {
-  if index == @puzzle_index and direction == @round.direction { return @round }
-  @set_aside.get((index, direction))
+spec fn is_round_of(round: Round, challenge: Challenge) -> Bool {
+  round.puzzle == catalog.puzzle(challenge.index) and round.direction == challenge.direction
+}
+
+// The round that's kept for this challenge, or none if the player hasn't been there.
+spec fn App.round_of(self, challenge: Challenge) -> Round? {
+  if challenge == @playing { return @round }
+  @set_aside.get(challenge)
 }
 
 spec fn keeps_other_rounds(before: App, after: App) -> Bool {
-  every index: Size {
-    every direction: Direction {
-      (index == before.puzzle_index and direction == before.round.direction)
-        or is_as_it_stood(before.round_at(index, direction), after.round_at(index, direction))
-    }
+  every challenge: Challenge {
+    challenge == before.playing
+      or is_as_it_stood(before.round_of(challenge), after.round_of(challenge))
   }
 }
 

@@ -31,19 +31,20 @@ test "a lost round earns no badge, and a won one earns only its own, for good" {
   app.restart()
   app.turn_around()
   app.change_puzzle(1)
-  expect app.solved.keys() == [(0, :forward)]
+  expect app.solved.keys() == [Challenge { index: 0, direction: :forward }]
 }
 
 test "a game opens going forward, at the first puzzle with no forward badge" {
-  all_forward: List<Badge> = List.filled_by(12, index => (index, :forward))
+  all_forward: List<Challenge> =
+    List.filled_by(12, index => Challenge { index, direction: :forward })
   (badges, first) = each(
-    (all_forward[..0] + [(0, :backward)], 0),
+    (all_forward[..0] + [Challenge { index: 0, direction: :backward }], 0),
     (all_forward[..2] + all_forward[3..], 2),
     (copy all_forward[..11], 11),
     (copy all_forward[1..], 0),
     (all_forward, 0),
   )
   app = App.new(Set.of(badges))
-  expect app.puzzle_index == first and app.round.direction == :forward
+  expect app.playing.index == first and app.round.direction == :forward
   expect app.round.steps.is_empty() and app.solved == Set.of(badges) and app.message == ""
 }

@@ -1,7 +1,6 @@
 // The text of the badge file, and the proofs that reading and adding to it lose nothing.
 import json { Json }
-import ./app { Badge }
-import ./catalog
+import ./catalog { Challenge }
 import ./deals
 import ./puzzles
 import ./round { Direction }
@@ -27,43 +26,41 @@ fn parse(bytes: [u8]) -> Contents {
   contents
 }
 
-pub fn badges_in(bytes: [u8]) -> Set<Badge> {
+pub fn badges_in(bytes: [u8]) -> Set<Challenge> {
   claim succeeds == any contents: Contents { reads_as(bytes, contents) }
   claim every contents: Contents {
     if reads_as(bytes, contents) {
-      succeeds and every badge: Badge { result.has(badge) == lists(contents, badge) }
+      succeeds and every badge: Challenge { result.has(badge) == lists(contents, badge) }
     }
   }
 
-  var badges = Set<Badge>()
+  var badges = Set<Challenge>()
   Contents { wins, deal_wins } = parse(bytes)
   for at, win in wins {
-    invariant every badge: Badge { badges.has(badge) == lists_puzzle(wins[..at], badge) }
+    invariant every badge: Challenge { badges.has(badge) == lists_puzzle(wins[..at], badge) }
 
-    badges.add((win.puzzle - 1, win.direction))
+    badges.add(Challenge { index: win.puzzle - 1, direction: win.direction })
   }
 
   for at, win in deal_wins {
-    invariant every badge: Badge {
+    invariant every badge: Challenge {
       badges.has(badge) == (lists_puzzle(wins, badge) or lists_deal(deal_wins[..at], badge))
     }
 
-    badges.add((catalog.index_of_deal(win.deal), win.direction))
+    badges.add(Challenge { index: catalog.index_of_deal(win.deal), direction: win.direction })
   }
 
   badges
 }
 
-pub fn with_badges(bytes: [u8]?, badges: [Badge]) -> List<u8> {
-  require every badge in badges { badge.0 < catalog.size }
-
+pub fn with_badges(bytes: [u8]?, badges: [Challenge]) -> List<u8> {
   // What can't be understood is never replaced. Otherwise, what's written can be read back, and has
   // these badges, the earlier ones and no others.
   claim succeeds == any before: Contents { held(bytes, before) }
   claim every before: Contents {
     if held(bytes, before) {
       succeeds and any after: Contents {
-        reads_as(result, after) and every other: Badge {
+        reads_as(result, after) and every other: Challenge {
           lists(after, other) == (badges.has(other) or lists(before, other))
         }
       }
@@ -72,9 +69,9 @@ pub fn with_badges(bytes: [u8]?, badges: [Badge]) -> List<u8> {
 
   var contents = if bytes is some(saved) { parse(saved) } else { Contents { wins: [] } }
   spec earlier = contents
-  for at, (index, direction) in badges {
+  for at, Challenge { index, direction } in badges {
     invariant is_known(contents)
-    invariant every other: Badge {
+    invariant every other: Challenge {
       lists(contents, other) == (badges[..at].has(other) or lists(earlier, other))
     }
 
@@ -106,16 +103,18 @@ spec fn held(bytes: [u8]?, contents: Contents) -> Bool {
   contents.wins.is_empty() and contents.deal_wins.is_empty()
 }
 
-spec fn lists(contents: Contents, badge: Badge) -> Bool {
+spec fn lists(contents: Contents, badge: Challenge) -> Bool {
   lists_puzzle(contents.wins, badge) or lists_deal(contents.deal_wins, badge)
 }
 
-spec fn lists_puzzle(wins: [Win], badge: Badge) -> Bool {
-  any win in wins { win.puzzle == badge.0 + 1 and win.direction == badge.1 }
+spec fn lists_puzzle(wins: [Win], badge: Challenge) -> Bool {
+  any win in wins {
+    win.puzzle == badge.index + 1 and win.direction == badge.direction
+  }
 }
 
-spec fn lists_deal(wins: [DealWin], badge: Badge) -> Bool {
+spec fn lists_deal(wins: [DealWin], badge: Challenge) -> Bool {
   any win in wins {
-    puzzles.all.size + win.deal == badge.0 + 1 and win.direction == badge.1
+    puzzles.all.size + win.deal == badge.index + 1 and win.direction == badge.direction
   }
 }

@@ -2,22 +2,25 @@
 // is never shown or saved, since a new puzzle would move the deals along.
 import ./deals { Level }
 import ./puzzles { Puzzle }
+import ./round { Direction }
 
 pub const size = puzzles.all.size + deals.count
 
-pub fn puzzle(index: Size) -> Puzzle {
-  require index < size
+pub type Index = Int where 0 <= it < size
+
+// A puzzle or a deal, played in one direction. Each has a round and a badge of its own.
+pub data Challenge { index: Index, direction: Direction }
+
+pub fn puzzle(index: Index) -> Puzzle {
   claim result.cards.size > 0
 
   if deal_at(index) is some(number) { deals.deal(number) } else { puzzles.all[index] }
 }
 
-pub fn index_of_deal(number: deals.Number) -> Size { puzzles.all.size + number - 1 }
+pub fn index_of_deal(number: deals.Number) -> Index { puzzles.all.size + number - 1 }
 
 // Returns none for one of the twelve.
-pub fn deal_at(index: Size) -> deals.Number? {
-  require index < size
-
+pub fn deal_at(index: Index) -> deals.Number? {
   if index < puzzles.all.size { none } else { index - puzzles.all.size + 1 }
 }
 
@@ -26,8 +29,7 @@ pub type Group = twelve | level(Level)
 
 pub const groups: List<Group> = [:twelve, :level(:easy), :level(:middling), :level(:hard)]
 
-pub fn group_of(index: Size) -> Group {
-  require index < size
+pub fn group_of(index: Index) -> Group {
   claim result.first() <= index < result.end()
 
   if deal_at(index) is some(number) { :level(deals.level_of(number)) } else { :twelve }
@@ -40,7 +42,7 @@ pub fn Group.title(self) -> Str {
   }
 }
 
-pub fn Group.first(self) -> Size {
+pub fn Group.first(self) -> Index {
   match self {
     :twelve => 0
     :level(level) => index_of_deal(Int(level) * deals.per_level + 1)

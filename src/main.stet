@@ -10,7 +10,8 @@ import screen_io { ScreenIo }
 import terminal
 import extra/term_ui as ui
 import server/mailbox
-import ./app { App, Badge }
+import ./app { App }
+import ./catalog { Challenge }
 import ./saved_badges
 import ./view
 
@@ -26,8 +27,8 @@ claim never uses saved_badges.add except [save_any_win]
 claim never uses saved_badges.Writer except [saved_badges.add, saved_badges.beside_writer]
 
 fn open_game() -> App {
-  claim every badge: Badge {
-    result.has_solved(badge.0, badge.1) == any saved_badges.load returned saved { saved.has(badge) }
+  claim every badge: Challenge {
+    result.has_solved(badge) == any saved_badges.load returned saved { saved.has(badge) }
   }
 
   // A player who's told that the file is at fault may delete it.
@@ -53,7 +54,7 @@ fn open_game() -> App {
 // is already on the disk.
 fn save_any_win(edit app: App) {
   claim before saved_badges.add(_, won) {
-    identical(won, (old app).won) and every badge in won { (old app).has_solved(badge.0, badge.1) }
+    identical(won, (old app).won) and every badge in won { (old app).has_solved(badge) }
   }
 
   badge = app.take_badge_to_save() else return

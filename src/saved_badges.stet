@@ -4,9 +4,8 @@ import io
 import settings
 import tasks
 import server/mailbox
-import ./app { Badge }
 import ./badge_format
-import ./catalog
+import ./catalog { Challenge }
 import ./writer_core
 
 // The game waits for the disk, but no longer than this, since it may have hung or another game may
@@ -20,7 +19,7 @@ pub data NotWritten {}
 
 // Carries a request from `add` to the core that writes the file, which replies whether it did.
 pub locked port Writer = mailbox.Mailbox<Request, Bool>
-data Request { badges: List<Badge> } where every badge in badges { badge.0 < catalog.size }
+data Request { badges: List<Challenge> }
 
 // Runs `play`, which may call `add`, and returns its exit code.
 pub fn beside_writer(play: concurrent fn() -> u8) -> u8 {
@@ -29,7 +28,7 @@ pub fn beside_writer(play: concurrent fn() -> u8) -> u8 {
 
 // Fails with `cores.Interrupted` if time runs out, and in other ways if something is there that
 // can't be read or understood.
-pub fn load() -> Set<Badge> {
+pub fn load() -> Set<Challenge> {
   folder = state_folder() else return Set()
   in_time(() => cores.without_blocking(() => read_badges(folder)))
 }
@@ -37,13 +36,11 @@ pub fn load() -> Set<Badge> {
 // Adds a game's wins, of which `latest` is one, to what's saved by now, which includes any that
 // other games have added. Fails, and changes nothing, if that can't be read or understood.
 // Otherwise it fails only if `latest` isn't saved.
-pub fn add(latest: Badge, won: Set<Badge>) {
-  proved require every badge in won { badge.0 < catalog.size }
-
+pub fn add(latest: Challenge, won: Set<Challenge>) {
   // It asks for every win that the file lacks, and nothing else.
   claim before mailbox.call<Request, Bool>(_, request) {
     any load returned saved {
-      every badge: Badge {
+      every badge: Challenge {
         request.badges.has(badge) == (won.has(badge) and not saved.has(badge))
       }
     }
@@ -76,7 +73,7 @@ fn write(request: Request) {
 // A signal doesn't cut this short, so closing the terminal just after a win loses nothing.
 fn in_time<R: Owned, E>(use_disk: fn() -> R fails E) -> R { tasks.uncanceled(time_limit, use_disk) }
 
-fn read_badges(folder: Path) -> Set<Badge> {
+fn read_badges(folder: Path) -> Set<Challenge> {
   bytes = io.read("{folder}/badges.json", max_bytes) catch e {
     // A home that's a plain file has nothing saved in it.
     if e.reason is :missing or (e.reason is :not_folder and not io.exists(folder)) { return Set() }

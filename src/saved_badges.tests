@@ -10,7 +10,11 @@ with Env = FakeEnv { vars: Map.of_pairs([("HOME", "/home/pat")]), arguments: [] 
   Fs, Disk, FileInfo, FileControl = FakeDisk.new(),
   Log = FakeLog.new()
 
-fn save(badge: Badge, earlier: Set<Badge> = Set()) {
+fn forward(index: Size) -> Challenge { Challenge { index, direction: :forward } }
+
+fn backward(index: Size) -> Challenge { Challenge { index, direction: :backward } }
+
+fn save(badge: Challenge, earlier: Set<Challenge> = Set()) {
   with Writer = mailbox.new() {
     tasks.cancel_when(
       () => add(badge, Set.of([badge]).union(earlier)),
@@ -21,39 +25,39 @@ fn save(badge: Badge, earlier: Set<Badge> = Set()) {
 
 test "badges are kept in one file, by the numbers on the screen" {
   expect load().is_empty() and Fs.files.is_empty()
-  save((0, :forward))
-  save((11, :backward))
-  save((0, :forward))
+  save(forward(0))
+  save(backward(11))
+  save(forward(0))
   expect Fs.files.keys() == [file]
   expect Fs.files[file]
     == `{"wins":[{"puzzle":1,"direction":"forward"},{"puzzle":12,"direction":"backward"}]}`
-  expect load().keys() == [(0, :forward), (11, :backward)]
+  expect load().keys() == [forward(0), backward(11)]
 }
 
 test "a deal's badge is kept apart from those of the puzzles, which an earlier game saved" {
   Fs.files[file] = copy `{"wins":[{"puzzle":2,"direction":"forward"}]}`.bytes
-  second = (catalog.index_of_deal(2), Direction.backward)
+  second = backward(catalog.index_of_deal(2))
   save(second)
   expect Fs.files[file]
     == `{"wins":[{"puzzle":2,"direction":"forward"}],"deal_wins":[{"deal":2,"direction":"backward"}]}`
-  save((0, :forward))
-  expect load().keys() == [(1, :forward), (0, :forward), second]
+  save(forward(0))
+  expect load().keys() == [forward(1), forward(0), second]
 }
 
 test "there's room for every badge, even if the file has been laid out for reading" {
   text = badge_files.file_with_all_but(badge_files.deal(3000, :backward))
   Fs.files[file] = json.pretty(text).into_bytes()
-  save((catalog.index_of_deal(3000), :backward))
+  save(backward(catalog.index_of_deal(3000)))
   expect load().size == 2 * 3012
 }
 
 test "one save can add every badge there is" {
-  var won = Set<Badge>()
+  var won = Set<Challenge>()
   for index in 0..catalog.size {
-    for direction in Direction.all { won.add((index, direction)) }
+    for direction in Direction.all { won.add(Challenge { index, direction }) }
   }
 
-  save((0, :forward), earlier: won)
+  save(forward(0), earlier: won)
   expect load() == won
 }
 
@@ -61,8 +65,8 @@ test "XDG_STATE_HOME chooses the folder, unless it's empty or relative" {
   (state_home, path) =
     each(("/state", "/state/hand-me-down/badges.json"), ("", file), ("state", file))
   Env.vars["XDG_STATE_HOME"] = state_home
-  save((2, :backward))
-  expect Fs.files.keys() == [path] and load().keys() == [(2, :backward)]
+  save(backward(2))
+  expect Fs.files.keys() == [path] and load().keys() == [backward(2)]
 }
 
 test "what can't be understood is refused, and left as it is" {
@@ -82,24 +86,24 @@ test "what can't be understood is refused, and left as it is" {
   )
   Fs.files[file] = copy text.bytes
   expect load() fails json.Error { .. } | NotInCatalog {}
-  expect save((0, :forward)) fails json.Error { .. } | NotInCatalog {}
+  expect save(forward(0)) fails json.Error { .. } | NotInCatalog {}
   expect Fs.files.keys() == [file] and Fs.files[file] == text
 }
 
 test "a file that's far too large is refused" {
   Fs.files[file] = List.filled(1 << 20, ' ')
   expect load() fails io.Error { reason: :too_large, .. }
-  expect save((0, :forward)) fails io.Error { reason: :too_large, .. }
+  expect save(forward(0)) fails io.Error { reason: :too_large, .. }
 }
 
 test "a file in place of the game's folder isn't taken for an empty one" {
   Fs.files["/home/pat/.local/state/hand-me-down"] = copy "moths".bytes
   expect load() fails io.Error { reason: :not_folder, .. }
-  expect save((0, :forward)) fails io.Error { .. }
+  expect save(forward(0)) fails io.Error { .. }
 }
 
 test "with no home, or a plain file for one, nothing is saved" {
   if each(false, true) { Env.vars.clear() } else { Fs.files["/home/pat"] = [] }
   expect load().is_empty()
-  expect save((0, :forward)) fails _
+  expect save(forward(0)) fails _
 }

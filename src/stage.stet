@@ -1,7 +1,7 @@
 // Draws the whole game on a frame of a fixed size.
 import extra/tui { Frame, Run, Style }
 import ./app { App }
-import ./catalog { Group }
+import ./catalog { Challenge, Group }
 import ./closet { Coat }
 import ./coat_art { draw_card, draw_card_space, draw_coat }
 import ./family
@@ -47,7 +47,7 @@ pub fn draw(app: App) -> Frame {
 fn draw_heading(edit frame: Frame, app: App) {
   puzzle = app.round.puzzle
   frame.put(1, 0, "The Hand Me Down Game · ", dim)
-  if app.group() == :twelve { frame.append("{app.puzzle_index + 1}. ", bold) }
+  if app.group() == :twelve { frame.append("{app.playing.index + 1}. ", bold) }
   frame.append(puzzle.title, bold)
   frame.put(
     1,
@@ -62,11 +62,18 @@ fn draw_heading(edit frame: Frame, app: App) {
 fn draw_badges(edit frame: Frame, app: App) {
   group = app.group()
   shown = if group == :twelve { group.size() } else { deal_badges_shown }
-  first = app.puzzle_index - (app.puzzle_index - group.first()) % shown
+  first = app.playing.index - (app.playing.index - group.first()) % shown
   for place in 0..shown {
     index = first + place
-    badge = progress_badge(app.has_solved(index, :forward), app.has_solved(index, :backward))
-    style = Style { ..if badge == "○" { dim } else { success }, reverse: index == app.puzzle_index }
+    badge = progress_badge(
+      app.has_solved(Challenge { index, direction: :forward }),
+      app.has_solved(Challenge { index, direction: :backward }),
+    )
+    style = Style {
+      ..if badge == "○" { dim } else { success },
+      reverse: index == app.playing.index,
+    }
+
     frame.put(columns - 1 - shown + place, 0, badge, style)
   }
 }

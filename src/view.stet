@@ -2,11 +2,10 @@
 import extra/term_ui as ui
 import extra/tui { Frame, Style }
 import ./app { App }
-import ./catalog
+import ./catalog { Challenge }
 import ./chooser { Chooser, Digit }
 import ./deals
 import ./family
-import ./round { Direction }
 import ./stage
 
 pub const flight_tick = 35ms
@@ -24,9 +23,7 @@ const rules = """
 // This runs again after every key or timer, so it changes the state only inside a handler.
 pub fn show(edit app: App) {
   // App's own claims bind its methods, but wouldn't stop a key from replacing the whole game.
-  claim every key: (Size, Direction) {
-    not (old app).has_solved(key.0, key.1) or app.has_solved(key.0, key.1)
-  }
+  claim every badge: Challenge { not (old app).has_solved(badge) or app.has_solved(badge) }
 
   ui.with_size((columns, rows) => {
     if columns < stage.columns or rows < stage.rows {

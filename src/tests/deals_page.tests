@@ -1,6 +1,6 @@
 // The page that n opens, and the deals that it leads to.
 import ../app { App }
-import ../catalog
+import ../catalog { Challenge }
 import ../puzzles
 import ./helpers/game { Game, badges_up_to, page_after, screen_after, seen_after }
 import ./helpers/keys { down, left, right, up }
@@ -103,7 +103,8 @@ test "the Enter that opens a won round doesn't also go on from it" {
 
 test "a line opens at its first with no badge in my direction, or else at its first" {
   // The twelve and Easy are all won, and Middling is up to 1002. Deal 1003 is won only backward.
-  badges = badges_up_to(puzzles.all.size + 1002) + [(catalog.index_of_deal(1003), :backward)]
+  badges = badges_up_to(puzzles.all.size + 1002)
+    + [Challenge { index: catalog.index_of_deal(1003), direction: :backward }]
   var game = Game { app: App.new(Set.of(badges)) }
   (keys, title) = each(
     ("{right}n", "1. First frost"),

@@ -19,7 +19,7 @@ test "following the hints wins every puzzle in both directions" {
       _ = game.press(read_hinted_key(game.frame()) else panic("there's no hint"))
     }
 
-    is_last = game.app.puzzle_index == puzzles.all.size - 1
+    is_last = game.app.playing.index == puzzles.all.size - 1
     expect game.press("").contains("Press Enter for the next puzzle.") == not is_last
     _ = game.press(if is_last { "\r\t" } else { "\r" })
   }

@@ -44,7 +44,7 @@ test "winning the last of the twelve points to n, and deals don't count toward i
   (badges, next) = each(
     (copy all_twelve[1..12], "That's all of them. Tab for the other way, n for deals."),
     (copy all_twelve[1..], "That's every puzzle, both ways. Everyone is warm. Try n."),
-    (badges_up_to(40).filter(badge => badge.0 > 1), "Press Enter for the next puzzle."),
+    (badges_up_to(40).filter(badge => badge.index > 1), "Press Enter for the next puzzle."),
   )
   var game = Game { app: App.new(Set.of(badges)) }
   _ = game.press("63")

@@ -1,7 +1,8 @@
 // A helper for tests that runs the view with no terminal and no disk.
 import extra/term_ui as ui
 import extra/tui { Frame }
-import ../../app { App, Badge }
+import ../../app { App }
+import ../../catalog { Challenge }
 import ../../round { Direction }
 import ../../view
 import ./screens { Seen, SeenPage, read_message, read_page, read_screen }
@@ -55,6 +56,9 @@ pub fn page_after(keys: Str) -> SeenPage? { read_page(frame_after(keys)) }
 pub fn message_after(keys: Str) -> Text { read_message(frame_after(keys)) }
 
 // The badges for both directions, of this many from the start of the catalog.
-pub fn badges_up_to(count: Size) -> List<Badge> {
-  Direction.all.flat_map(direction => List.filled_by(count, index => (index, direction)))
+pub fn badges_up_to(count: Size) -> List<Challenge> {
+  Direction.all.flat_map(direction => List.filled_by(count, index => Challenge {
+    index,
+    direction,
+  }))
 }

@@ -1,5 +1,5 @@
-// The state of the game, and what the player can do to it. This module knows nothing about keys or
-// the screen.
+// The state of the game, what the player can do to it, and the message that says what came of that.
+// view.stet chooses the keys, and two of the messages here rely on Tab turning the puzzle around.
 part proofs/app
 
 import ./catalog { Challenge, Group }
@@ -19,10 +19,10 @@ pub type App {
   pub readonly round: Round,
   // The rounds that the player has left, so that looking at another loses nothing.
   set_aside: Map<Challenge, Round> = Map(),
-  // The rounds that have been solved, even if they've been restarted since.
-  solved: Set<Challenge>,
-  // Those of them that have been won in this game, which every win tries to save.
-  pub readonly won: Set<Challenge> = Set(),
+  // Every challenge that has been won, in this game or an earlier one.
+  badges: Set<Challenge>,
+  // Every win tries to save all of these.
+  pub readonly won_this_game: Set<Challenge> = Set(),
   // The badge of a round that has just been won, until it's taken to be saved.
   badge_to_save: Challenge? = none,
   // What came of the last key.
@@ -42,52 +42,52 @@ pub type App {
   claim every method except [hand_out, unpick, undo, redo, restart] {
     @round_of(old @playing) == old @round
   }
-  claim every method except [change_puzzle, choose, open_deal, open_group, turn_around, go_to] {
+  claim every method except [go_to_neighbor, choose, open_deal, open_group, turn_around, go_to] {
     @playing == old @playing
   }
   // A won round has its badge. A badge is never lost, and the only one that can be gained is that
   // of the round being played, once it's won.
-  claim if @round.is_solved() { @solved.has(@playing) }
-  claim every challenge, round in @set_aside { not round.is_solved() or @solved.has(challenge) }
+  claim if @round.is_solved() { @badges.has(@playing) }
+  claim every challenge, round in @set_aside { not round.is_solved() or @badges.has(challenge) }
   claim every method {
     every badge: Challenge {
-      @has_solved(badge)
-        == ((old self).has_solved(badge) or (badge == @playing and @round.is_solved()))
+      @has_badge(badge)
+        == ((old self).has_badge(badge) or (badge == @playing and @round.is_solved()))
     }
   }
   // Only a badge that has been won is saved, and none that this game has given is ever left out.
-  claim every badge in @won { @solved.has(badge) }
-  claim if @badge_to_save is some(badge) { @won.has(badge) }
+  claim every badge in @won_this_game { @badges.has(badge) }
+  claim if @badge_to_save is some(badge) { @won_this_game.has(badge) }
   claim every method {
     every badge: Challenge {
-      if (old @won).has(badge) or (@solved.has(badge) and not (old @solved).has(badge)) {
-        @won.has(badge)
+      if (old @won_this_game).has(badge) or (@badges.has(badge) and not (old @badges).has(badge)) {
+        @won_this_game.has(badge)
       }
     }
   }
 
 // Begins with the badges of earlier games, going forward at the first puzzle that has yet to be won
 // that way, or else at the first of all.
-pub fn App.new(take solved: Set<Challenge> = Set()) -> App {
-  claim every badge: Challenge { result.has_solved(badge) == (old solved).has(badge) }
+pub fn App.new(take badges: Set<Challenge> = Set()) -> App {
+  claim every badge: Challenge { result.has_badge(badge) == (old badges).has(badge) }
   claim is_untouched(result.round) and result.set_aside.is_empty()
-  claim result.playing.index < puzzles.all.size and result.playing.direction == :forward
+  claim result.playing.index < puzzles.twelve.size and result.playing.direction == :forward
   claim every index in 0..result.playing.index {
-    result.has_solved(Challenge { index, direction: :forward })
+    result.has_badge(Challenge { index, direction: :forward })
   }
 
-  claim if result.has_solved(result.playing) {
-    result.playing.index == 0 and result.has_solved_all(:forward)
+  claim if result.has_badge(result.playing) {
+    result.playing.index == 0 and result.has_won_the_twelve(:forward)
   }
 
-  playing = first_to_play(solved, :twelve, :forward)
-  App { playing, round: new_round(playing), solved }
+  playing = first_to_play(badges, :twelve, :forward)
+  App { playing, round: new_round(playing), badges }
 }
 
-fn first_to_play(solved: Set<Challenge>, group: Group, direction: Direction) -> Challenge {
+fn first_to_play(badges: Set<Challenge>, group: Group, direction: Direction) -> Challenge {
   for index in group.first()..group.end() {
     challenge = Challenge { index, direction }
-    if not solved.has(challenge) { return challenge }
+    if not badges.has(challenge) { return challenge }
   }
 
   Challenge { index: group.first(), direction }
@@ -102,26 +102,26 @@ fn new_round(challenge: Challenge) -> Round {
   round
 }
 
-pub fn App.has_solved(self, challenge: Challenge) -> Bool { @solved.has(challenge) }
+pub fn App.has_badge(self, challenge: Challenge) -> Bool { @badges.has(challenge) }
 
-// This counts only the twelve.
-pub fn App.has_solved_all(self, direction: Direction) -> Bool {
-  claim result == every index in 0..puzzles.all.size { @solved.has(Challenge { index, direction }) }
+pub fn App.has_won_the_twelve(self, direction: Direction) -> Bool {
+  claim result
+    == every index in 0..puzzles.twelve.size { @badges.has(Challenge { index, direction }) }
 
-  for index in 0..puzzles.all.size {
-    if not @has_solved(Challenge { index, direction }) { return false }
+  for index in 0..puzzles.twelve.size {
+    if not @has_badge(Challenge { index, direction }) { return false }
   }
 
   true
 }
 
-pub fn App.count_solved(self, group: Group, direction: Direction) -> Int {
+pub fn App.count_badges(self, group: Group, direction: Direction) -> Int {
   claim result == range_list(group.first(), group.end())
-    .count(index => @solved.has(Challenge { index, direction }))
+    .count(index => @badges.has(Challenge { index, direction }))
 
   var count = 0
   for index in group.first()..group.end() {
-    if @has_solved(Challenge { index, direction }) { count += 1 }
+    if @has_badge(Challenge { index, direction }) { count += 1 }
   }
 
   count
@@ -141,7 +141,7 @@ pub fn App.hand_out(edit self, coat: Coat) {
   if @round.direction == :backward {
     @message = "Going backward, you choose a child. Press Tab to hand out cards."
   } else if @round.hand_out(coat) {
-    @badge_to_save = award_badge(edit @solved, edit @won, @playing, @round)
+    @badge_to_save = award_badge(edit @badges, edit @won_this_game, @playing, @round)
     @show(flight_of_last_step(@round, :down))
   } else {
     @message = "There's no {coat} on the table."
@@ -165,7 +165,7 @@ pub fn App.unpick(edit self, child: Child) {
   if @round.direction == :forward {
     @message = "New coats always go to Ada. Press Tab to unpick the picture."
   } else if @round.unpick(child) {
-    @badge_to_save = award_badge(edit @solved, edit @won, @playing, @round)
+    @badge_to_save = award_badge(edit @badges, edit @won_this_game, @playing, @round)
     @show(flight_of_last_step(@round, :up))
   } else if @round.turns_left() == 0 {
     @message = "There's no room on the table for another card."
@@ -178,13 +178,13 @@ pub fn App.unpick(edit self, child: Child) {
 
 // This can't be a method, since an App with a won round and no badge would break its claim.
 fn award_badge(
-  edit solved: Set<Challenge>,
+  edit badges: Set<Challenge>,
   edit won: Set<Challenge>,
   playing: Challenge,
   round: Round,
 ) -> Challenge? {
   if not round.is_solved() { return none }
-  solved.add(playing)
+  badges.add(playing)
   won.add(playing)
   playing
 }
@@ -333,8 +333,8 @@ pub fn App.choose(edit self) {
 
 pub fn App.group(self) -> Group { catalog.group_of(@playing.index) }
 
-// The first of a group follows its last.
-pub fn App.change_puzzle(edit self, offset: Int) {
+// Goes to the next or the previous puzzle or deal of the group, whose first follows its last.
+pub fn App.go_to_neighbor(edit self, offset: Int) {
   require offset == 1 or offset == -1
 
   spec before = (old self).group()
@@ -356,16 +356,14 @@ pub fn App.open_deal(edit self, number: deals.Number) {
 // Opens the group's first that has yet to be won in this direction, or else its first of all.
 fn App.open_group(edit self, group: Group) {
   claim @group() == group and @playing.direction == old @playing.direction
-  claim every index in group.first()..@playing.index {
-    @has_solved(Challenge { ..@playing, index })
-  }
+  claim every index in group.first()..@playing.index { @has_badge(Challenge { ..@playing, index }) }
 
-  claim if @has_solved(@playing) {
+  claim if @has_badge(@playing) {
     @playing.index == group.first()
-      and every index in group.first()..group.end() { @has_solved(Challenge { ..@playing, index }) }
+      and every index in group.first()..group.end() { @has_badge(Challenge { ..@playing, index }) }
   }
 
-  @go_to(first_to_play(@solved, group, @playing.direction))
+  @go_to(first_to_play(@badges, group, @playing.direction))
 }
 
 pub fn App.turn_around(edit self) {

@@ -1,37 +1,37 @@
 test "each puzzle keeps a round of its own for each direction" {
   var app = App.new(), left = List<Round>()
   for _ in 0..2 {
-    for _ in puzzles.all {
+    for _ in puzzles.twelve {
       expect app.round.steps.is_empty()
       app.hand_out(app.round.puzzle.cards[0])
       if app.round.steps.is_empty() { app.unpick(app.round.closet.rows.size - 1) }
       expect app.round.steps.size == 1
       left.push(app.round)
-      app.change_puzzle(1)
+      app.go_to_neighbor(1)
     }
 
     app.turn_around()
   }
 
   for at, round in left {
-    if at == puzzles.all.size { app.turn_around() }
+    if at == puzzles.twelve.size { app.turn_around() }
     expect app.round == round
-    app.change_puzzle(1)
+    app.go_to_neighbor(1)
   }
 }
 
 test "a lost round earns no badge, and a won one earns only its own, for good" {
   var app = App.new()
   for coat in [3, 6] { app.hand_out(coat) }
-  expect app.round.turns_left() == 0 and app.solved.is_empty()
+  expect app.round.turns_left() == 0 and app.badges.is_empty()
 
   app.restart()
   for coat in [6, 3] { app.hand_out(coat) }
   app.undo()
   app.restart()
   app.turn_around()
-  app.change_puzzle(1)
-  expect app.solved.keys() == [Challenge { index: 0, direction: :forward }]
+  app.go_to_neighbor(1)
+  expect app.badges.keys() == [Challenge { index: 0, direction: :forward }]
 }
 
 test "a game opens going forward, at the first puzzle with no forward badge" {
@@ -46,5 +46,5 @@ test "a game opens going forward, at the first puzzle with no forward badge" {
   )
   app = App.new(Set.of(badges))
   expect app.playing.index == first and app.round.direction == :forward
-  expect app.round.steps.is_empty() and app.solved == Set.of(badges) and app.message == ""
+  expect app.round.steps.is_empty() and app.badges == Set.of(badges) and app.message == ""
 }

@@ -21,7 +21,7 @@ pub data NotInCatalog {}
 
 fn parse(bytes: [u8]) -> Contents {
   contents = json.decode_saved<Contents>(bytes)
-  if not contents.wins.all(win => 1 <= win.puzzle <= puzzles.all.size) { fail NotInCatalog {} }
+  if not contents.wins.all(win => 1 <= win.puzzle <= puzzles.twelve.size) { fail NotInCatalog {} }
   if not contents.deal_wins.all(win => 1 <= win.deal <= deals.count) { fail NotInCatalog {} }
   contents
 }
@@ -93,7 +93,7 @@ spec fn reads_as(bytes: [u8], contents: Contents) -> Bool {
 }
 
 spec fn is_known(contents: Contents) -> Bool {
-  (every win in contents.wins { 1 <= win.puzzle <= puzzles.all.size })
+  (every win in contents.wins { 1 <= win.puzzle <= puzzles.twelve.size })
     and every win in contents.deal_wins { 1 <= win.deal <= deals.count }
 }
 
@@ -115,6 +115,6 @@ spec fn lists_puzzle(wins: [Win], badge: Challenge) -> Bool {
 
 spec fn lists_deal(wins: [DealWin], badge: Challenge) -> Bool {
   any win in wins {
-    puzzles.all.size + win.deal == badge.index + 1 and win.direction == badge.direction
+    puzzles.twelve.size + win.deal == badge.index + 1 and win.direction == badge.direction
   }
 }

@@ -4,7 +4,7 @@ import ./deals { Level }
 import ./puzzles { Puzzle }
 import ./round { Direction }
 
-pub const size = puzzles.all.size + deals.count
+pub const size = puzzles.twelve.size + deals.count
 
 pub type Index = Int where 0 <= it < size
 
@@ -14,14 +14,14 @@ pub data Challenge { index: Index, direction: Direction }
 pub fn puzzle(index: Index) -> Puzzle {
   claim result.cards.size > 0
 
-  if deal_at(index) is some(number) { deals.deal(number) } else { puzzles.all[index] }
+  if deal_at(index) is some(number) { deals.deal(number) } else { puzzles.twelve[index] }
 }
 
-pub fn index_of_deal(number: deals.Number) -> Index { puzzles.all.size + number - 1 }
+pub fn index_of_deal(number: deals.Number) -> Index { puzzles.twelve.size + number - 1 }
 
 // Returns none for one of the twelve.
 pub fn deal_at(index: Index) -> deals.Number? {
-  if index < puzzles.all.size { none } else { index - puzzles.all.size + 1 }
+  if index < puzzles.twelve.size { none } else { index - puzzles.twelve.size + 1 }
 }
 
 // The arrows stay in a group, whose indexes are consecutive.
@@ -51,7 +51,7 @@ pub fn Group.first(self) -> Index {
 
 pub fn Group.size(self) -> Size {
   match self {
-    :twelve => puzzles.all.size
+    :twelve => puzzles.twelve.size
     :level(_) => deals.per_level
   }
 }

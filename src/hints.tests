@@ -22,7 +22,7 @@ fn check_hints_from(round: Round) -> Bool {
 }
 
 test "every puzzle can be won, and the hint is right in every position" {
-  expect check_hints_from(Round(puzzles.all[each(0..puzzles.all.size)], each(Direction.all)))
+  expect check_hints_from(Round(puzzles.twelve[each(0..puzzles.twelve.size)], each(Direction.all)))
 }
 
 // Every order of the cards is tried, so there can't be many.

@@ -28,7 +28,7 @@ claim never uses saved_badges.Writer except [saved_badges.add, saved_badges.besi
 
 fn open_game() -> App {
   claim every badge: Challenge {
-    result.has_solved(badge) == any saved_badges.load returned saved { saved.has(badge) }
+    result.has_badge(badge) == any saved_badges.load returned saved { saved.has(badge) }
   }
 
   // A player who's told that the file is at fault may delete it.
@@ -54,11 +54,11 @@ fn open_game() -> App {
 // is already on the disk.
 fn save_any_win(edit app: App) {
   claim before saved_badges.add(_, won) {
-    identical(won, (old app).won) and every badge in won { (old app).has_solved(badge) }
+    identical(won, (old app).won_this_game) and every badge in won { (old app).has_badge(badge) }
   }
 
   badge = app.take_badge_to_save() else return
-  saved_badges.add(badge, app.won) catch _ { app.report_unsaved_badge() }
+  saved_badges.add(badge, app.won_this_game) catch _ { app.report_unsaved_badge() }
 }
 
 // Runs the view until it ends, and returns the exit code.

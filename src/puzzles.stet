@@ -1,4 +1,4 @@
-// The puzzles, easiest first.
+// What a puzzle is, and the twelve that were made by hand, easiest first.
 import ./closet { Closet, Coat, after_order, an_order_adds_its_coats, orders_join, stock }
 
 pub type Puzzle {
@@ -38,7 +38,7 @@ pub fn Puzzle.new(title: Str, story: Str, hung: [Coat], answer: [Coat]) -> Puzzl
 
 // An empty closet can always be filled by reading the picture from the youngest child's row up.
 // The puzzles that begin with coats already hung were chosen so that this trick fails.
-pub const all: List<Puzzle> = [
+pub const twelve: List<Puzzle> = [
   Puzzle(
     "First frost",
     "A new coat goes to Ada, and bumps her next larger one down to Ben.",

@@ -10,11 +10,11 @@ fn answers(puzzle: Puzzle) -> List<List<Coat>> {
 
 // The hook length formula gives the first four. A separate program counted the others.
 test "each puzzle has a few answers" {
-  expect all.map(puzzle => answers(puzzle).size) == [1, 2, 5, 14, 1, 3, 2, 3, 9, 4, 5, 14]
+  expect twelve.map(puzzle => answers(puzzle).size) == [1, 2, 5, 14, 1, 3, 2, 3, 9, 4, 5, 14]
 }
 
 test "once coats are hung, reading the picture from the bottom up gives no answer" {
-  for puzzle in all.filter(puzzle => not puzzle.start.rows.is_empty()) {
+  for puzzle in twelve.filter(puzzle => not puzzle.start.rows.is_empty()) {
     for answer in answers(puzzle) {
       var matched = 0
       for coat in puzzle.picture.rows.reversed().flatten() {
@@ -55,5 +55,5 @@ fn is_story_true(puzzle: Puzzle) -> Bool {
 }
 
 test "each story is true of its puzzle" {
-  expect all.filter(puzzle => not is_story_true(puzzle)).map(puzzle => puzzle.title) == []
+  expect twelve.filter(puzzle => not is_story_true(puzzle)).map(puzzle => puzzle.title) == []
 }

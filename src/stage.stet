@@ -66,8 +66,8 @@ fn draw_badges(edit frame: Frame, app: App) {
   for place in 0..shown {
     index = first + place
     badge = progress_badge(
-      app.has_solved(Challenge { index, direction: :forward }),
-      app.has_solved(Challenge { index, direction: :backward }),
+      app.has_badge(Challenge { index, direction: :forward }),
+      app.has_badge(Challenge { index, direction: :backward }),
     )
     style = Style {
       ..if badge == "○" { dim } else { success },
@@ -168,8 +168,8 @@ fn status(app: App) -> Run {
     cheer = if round.direction == :forward { "Just like the picture!" } else { "Just as it began!" }
     next = what_is_next(
       app.group(),
-      app.has_solved_all(round.direction),
-      app.has_solved_all(:forward) and app.has_solved_all(:backward),
+      app.has_won_the_twelve(round.direction),
+      app.has_won_the_twelve(:forward) and app.has_won_the_twelve(:backward),
     )
     return Run { text: "{cheer} {next}", style: success }
   }

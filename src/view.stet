@@ -23,7 +23,7 @@ const rules = """
 // This runs again after every key or timer, so it changes the state only inside a handler.
 pub fn show(edit app: App) {
   // App's own claims bind its methods, but wouldn't stop a key from replacing the whole game.
-  claim every badge: Challenge { not (old app).has_solved(badge) or app.has_solved(badge) }
+  claim every badge: Challenge { not (old app).has_badge(badge) or app.has_badge(badge) }
 
   ui.with_size((columns, rows) => {
     if columns < stage.columns or rows < stage.rows {
@@ -58,9 +58,9 @@ fn handle_keys(edit app: App) {
   if is_letter_pressed('h') { app.ask_for_hint() }
   if ui.is_pressed(:char('?')) { app.open_rules() }
   if is_letter_pressed('n') { app.open_chooser() }
-  if ui.is_pressed(:right) { app.change_puzzle(1) }
-  if ui.is_pressed(:left) { app.change_puzzle(-1) }
-  if app.round.is_solved() and ui.is_pressed(:enter) { app.change_puzzle(1) }
+  if ui.is_pressed(:right) { app.go_to_neighbor(1) }
+  if ui.is_pressed(:left) { app.go_to_neighbor(-1) }
+  if app.round.is_solved() and ui.is_pressed(:enter) { app.go_to_neighbor(1) }
 }
 
 fn is_digit_pressed(digit: Digit) -> Bool { ui.is_pressed(:char(Char(u8('0' + digit)))) }
@@ -107,8 +107,8 @@ fn chooser_dialog(edit app: App) {
 fn show_choices(app: App, page: Chooser) {
   for line, group in catalog.groups {
     is_marked = line == page.mark
-    forward = "{app.count_solved(group, :forward)}".pad_start(4)
-    backward = "{app.count_solved(group, :backward)}".pad_start(4)
+    forward = "{app.count_badges(group, :forward)}".pad_start(4)
+    backward = "{app.count_badges(group, :backward)}".pad_start(4)
     ui.label(
       "{if is_marked { "▸" } else { " " }} {group.title().pad_end(20)} {forward} won forward   {backward} won backward",
       style: Style { bold: is_marked },

@@ -18,7 +18,7 @@ type Action =
 type Presses = Int where 0 <= it <= 7
 type PageKeys = List<Key> where it.size <= 8
 type Actions = List<Action> where it.size <= 12
-type PuzzleIndex = Int where 0 <= it < puzzles.all.size
+type PuzzleIndex = Int where 0 <= it < puzzles.twelve.size
 
 test "the whole screen agrees with the model in any play" (first: PuzzleIndex, actions: Actions) {
   check_play(Pair.at_puzzle(first), actions)
@@ -55,7 +55,7 @@ fn check_play(take pair: Pair, actions: Actions) {
 
 // Largest first makes the largest family, and smallest first makes the longest row.
 test "the whole screen agrees with the model in each puzzle's extremes, and as they're undone" {
-  check_extreme(Pair.at_puzzle(each(0..puzzles.all.size)))
+  check_extreme(Pair.at_puzzle(each(0..puzzles.twelve.size)))
 }
 
 // These reach a family of eight, a row of ten, and a picture of four rows that's five wide.
@@ -81,7 +81,7 @@ test "the whole screen agrees with the model while every badge is earned" {
   var pair = Pair {}
   if each(false, true) { pair.press(:tab) }
   for _ in 0..2 {
-    for _ in puzzles.all {
+    for _ in puzzles.twelve {
       pair.follow_hints()
       pair.press(:enter)
     }
@@ -89,7 +89,7 @@ test "the whole screen agrees with the model while every badge is earned" {
     pair.press(:tab)
   }
 
-  expect read_screen(pair.game.frame()).badges == "●".repeat(puzzles.all.size)
+  expect read_screen(pair.game.frame()).badges == "●".repeat(puzzles.twelve.size)
 }
 
 // Takes and undoes every step from here, and goes on from each closet the first time it's met.
@@ -105,7 +105,7 @@ fn Pair.explore(edit self, edit met: Set<List<List<Coat>>>) {
 
 test "the whole screen agrees with the model for every closet that each puzzle can reach" {
   set_time_limit(120s)
-  var pair = Pair.at_puzzle(each(0..puzzles.all.size)), met = Set<List<List<Coat>>>()
+  var pair = Pair.at_puzzle(each(0..puzzles.twelve.size)), met = Set<List<List<Coat>>>()
   if each(false, true) { pair.press(:tab) }
   pair.explore(edit met)
   expect met.has(pair.game.app.round.goal().rows)

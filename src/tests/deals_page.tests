@@ -103,7 +103,7 @@ test "the Enter that opens a won round doesn't also go on from it" {
 
 test "a line opens at its first with no badge in my direction, or else at its first" {
   // The twelve and Easy are all won, and Middling is up to 1002. Deal 1003 is won only backward.
-  badges = badges_up_to(puzzles.all.size + 1002)
+  badges = badges_up_to(puzzles.twelve.size + 1002)
     + [Challenge { index: catalog.index_of_deal(1003), direction: :backward }]
   var game = Game { app: App.new(Set.of(badges)) }
   (keys, title) = each(

@@ -13,18 +13,18 @@ test "h names a good step, or says that there's none" {
 
 test "following the hints wins every puzzle in both directions" {
   var game = Game {}
-  for _ in 0..2 * puzzles.all.size {
+  for _ in 0..2 * puzzles.twelve.size {
     for _ in game.app.round.puzzle.cards {
       _ = game.press("h")
       _ = game.press(read_hinted_key(game.frame()) else panic("there's no hint"))
     }
 
-    is_last = game.app.playing.index == puzzles.all.size - 1
+    is_last = game.app.playing.index == puzzles.twelve.size - 1
     expect game.press("").contains("Press Enter for the next puzzle.") == not is_last
     _ = game.press(if is_last { "\r\t" } else { "\r" })
   }
 
-  expect game.press("").contains("●".repeat(puzzles.all.size))
+  expect game.press("").contains("●".repeat(puzzles.twelve.size))
   expect game.press("").contains("That's every puzzle, both ways. Everyone is warm.")
 }
 

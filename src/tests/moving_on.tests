@@ -13,7 +13,7 @@ test "Enter goes on only once the puzzle is solved" {
 }
 
 test "looking at another puzzle loses nothing" {
-  expect screen_after(left).contains("{puzzles.all.size}. The long winter")
+  expect screen_after(left).contains("{puzzles.twelve.size}. The long winter")
   expect screen_after("6" + left + right).contains("So far 6")
   expect screen_after("63r").contains("◐○○○○○○○○○○○")
 }
@@ -34,13 +34,13 @@ test "the arrows and Enter go round a level, and each round is kept as it stood"
 test "a won deal offers the next, even once the twelve are all won" {
   var pair = Pair.at_deal(2)
   pair.follow_hints()
-  var game = Game { app: App.new(Set.of(badges_up_to(puzzles.all.size))) }
+  var game = Game { app: App.new(Set.of(badges_up_to(puzzles.twelve.size))) }
   _ = game.press("n2\r" + pair.game.app.round.steps.map(step => "{step.coat}").join(""))
   expect read_screen(game.frame()) == pair.model.seen()
 }
 
 test "winning the last of the twelve points to n, and deals don't count toward it" {
-  all_twelve = badges_up_to(puzzles.all.size)
+  all_twelve = badges_up_to(puzzles.twelve.size)
   (badges, next) = each(
     (copy all_twelve[1..12], "That's all of them. Tab for the other way, n for deals."),
     (copy all_twelve[1..], "That's every puzzle, both ways. Everyone is warm. Try n."),

@@ -57,7 +57,7 @@ test "a step that can't be taken says why" {
 }
 
 test "each child's key says what came of it, in every puzzle" {
-  var pair = Pair.at_puzzle(each(0..puzzles.all.size))
+  var pair = Pair.at_puzzle(each(0..puzzles.twelve.size))
   pair.press(:tab)
   for child in 0..4 { pair.press(:initial(child)) }
 }

@@ -5,7 +5,7 @@ import ../../deals
 import ../../puzzles { Puzzle }
 import ./screens { Seen, SeenPage, SeenRow }
 
-const puzzle_count = puzzles.all.size
+const puzzle_count = puzzles.twelve.size
 const names: List<Text> = ["Ada", "Ben", "Cleo", "Dev", "Eli", "Fay", "Gus", "Hal", "Ivy"]
 
 pub type Key =
@@ -62,7 +62,7 @@ data Page { mark: Int, digits: List<Int> = [], notice: Text = "" }
 
 pub data Model {
   place: Place = Place {},
-  puzzle: Puzzle = puzzles.all[0],
+  puzzle: Puzzle = puzzles.twelve[0],
   turns_by_place: Map<Place, List<Turn>> = Map(),
   // The keys of the steps that were undone, with the next to be redone first.
   undone_by_place: Map<Place, List<Key>> = Map(),
@@ -91,7 +91,7 @@ fn Model.open_first_unwon(edit self, line: Int) {
 
 fn Model.open(edit self, is_deal: Bool, number: Int) {
   @place = Place { ..@place, is_deal, number }
-  @puzzle = if is_deal { deals.deal(number) } else { puzzles.all[number - 1] }
+  @puzzle = if is_deal { deals.deal(number) } else { puzzles.twelve[number - 1] }
   @message = ""
 }
 

@@ -39,7 +39,7 @@ pub type App {
   claim if @flight is some(flight) { not flight.has_landed() }
   // Only a step, an undo, a redo or a restart changes a round, and then only the one being played.
   claim every method { keeps_other_rounds(old self, self) }
-  claim every method except [hand_out, unpick, undo, redo, restart] {
+  claim every method except [hand_out, unpick, try_move, undo, redo, restart] {
     @round_of(old @playing) == old @round
   }
   claim every method except [go_to_neighbor, choose, open_deal, open_group, turn_around, go_to] {
@@ -127,6 +127,9 @@ pub fn App.count_badges(self, group: Group, direction: Direction) -> Int {
   count
 }
 
+// A step that the player asks for, which the rules may refuse.
+type Move = hand_out(Coat) | unpick(Child)
+
 pub fn App.hand_out(edit self, coat: Coat) {
   spec before = old @round
   claim @round.undone == before.undone
@@ -138,14 +141,7 @@ pub fn App.hand_out(edit self, coat: Coat) {
 
   claim if @round != before and @round.is_solved() { @badge_to_save == @playing }
 
-  if @round.direction == :backward {
-    @message = "Going backward, you choose a child. Press Tab to hand out cards."
-  } else if @round.hand_out(coat) {
-    @badge_to_save = award_badge(edit @badges, edit @won_this_game, @playing, @round)
-    @show(flight_of_last_step(@round, :down))
-  } else {
-    @message = "There's no {coat} on the table."
-  }
+  if not @try_move(:hand_out(coat)) { @message = why_refused(:hand_out(coat), @round) }
 }
 
 pub fn App.unpick(edit self, child: Child) {
@@ -161,32 +157,41 @@ pub fn App.unpick(edit self, child: Child) {
 
   claim if @round != before and @round.is_solved() { @badge_to_save == @playing }
 
-  name = family.name(child)
-  if @round.direction == :forward {
-    @message = "New coats always go to Ada. Press Tab to unpick the picture."
-  } else if @round.unpick(child) {
-    @badge_to_save = award_badge(edit @badges, edit @won_this_game, @playing, @round)
-    @show(flight_of_last_step(@round, :up))
-  } else if @round.turns_left() == 0 {
-    @message = "There's no room on the table for another card."
-  } else if child >= @round.closet.rows.size {
-    @message = "{name} has no coats."
-  } else {
-    @message = "{name} can't have fewer coats than {family.name(child + 1)}."
-  }
+  if not @try_move(:unpick(child)) { @message = why_refused(:unpick(child), @round) }
 }
 
-// This can't be a method, since an App with a won round and no badge would break its claim.
-fn award_badge(
-  edit badges: Set<Challenge>,
-  edit won: Set<Challenge>,
-  playing: Challenge,
-  round: Round,
-) -> Challenge? {
-  if not round.is_solved() { return none }
-  badges.add(playing)
-  won.add(playing)
-  playing
+// Every step is taken here, whether it's new or redone. If the rules refuse it, this changes
+// nothing and returns false.
+fn App.try_move(edit self, move: Move) -> Bool {
+  is_taken = match move {
+    :hand_out(coat) => @round.direction == :forward and @round.hand_out(coat)
+    :unpick(child) => @round.direction == :backward and @round.unpick(child)
+  }
+
+  if not is_taken { return false }
+  if @round.is_solved() {
+    @badges.add(@playing)
+    @won_this_game.add(@playing)
+    @badge_to_save = @playing
+  }
+
+  @show(flight_of_last_step(@round, if @round.direction == :forward { :down } else { :up }))
+  true
+}
+
+fn why_refused(move: Move, round: Round) -> Text {
+  require if move is :unpick(child) { child < max_children }
+
+  match move {
+    :hand_out(_) if round.direction == :backward =>
+      "Going backward, you choose a child. Press Tab to hand out cards."
+    :hand_out(coat) => "There's no {coat} on the table."
+    :unpick(_) if round.direction == :forward =>
+      "New coats always go to Ada. Press Tab to unpick the picture."
+    :unpick(_) if round.turns_left() == 0 => "There's no room on the table for another card."
+    :unpick(child) if child >= round.closet.rows.size => "{family.name(child)} has no coats."
+    :unpick(child) => "{family.name(child)} can't have fewer coats than {family.name(child + 1)}."
+  }
 }
 
 pub fn App.take_badge_to_save(edit self) -> Challenge? { @badge_to_save.take() }
@@ -235,9 +240,10 @@ pub fn App.redo(edit self) {
     return
   }
 
-  turns_left = @round.turns_left()
-  if @round.direction == :forward { @hand_out(step.coat) } else { @unpick(step.child) }
-  if @round.turns_left() == turns_left { @message.add(" That step is skipped.") }
+  move: Move = if @round.direction == :forward { :hand_out(step.coat) } else { :unpick(step.child) }
+  if not @try_move(move) {
+    @message = "{why_refused(move, @round)} That step is skipped."
+  }
 }
 
 fn App.show(edit self, take flight: Flight) {

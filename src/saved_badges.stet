@@ -19,7 +19,11 @@ pub data NotWritten {}
 
 // Carries a request from `add` to the core that writes the file, which replies whether it did.
 pub locked port Writer = mailbox.Mailbox<Request, Bool>
-data Request { badges: List<Challenge> }
+
+type Request =
+  | add_badges(List<Challenge>)
+  // A save that failed at its last step has put its badges in the file, but hasn't synced them.
+  | sync_folder
 
 // Runs `play`, which may call `add`, and returns its exit code.
 pub fn beside_writer(play: concurrent fn() -> u8) -> u8 {
@@ -41,14 +45,15 @@ pub fn add(latest: Challenge, won: Set<Challenge>) {
   claim before mailbox.call<Request, Bool>(_, request) {
     any load returned saved {
       every badge: Challenge {
-        request.badges.has(badge) == (won.has(badge) and not saved.has(badge))
+        adds(request, badge) == (won.has(badge) and not saved.has(badge))
       }
     }
   }
 
   in_time(() => {
     saved = load()
-    request = Request { badges: won.keys().filter(badge => not saved.has(badge)) }
+    missing = won.keys().filter(badge => not saved.has(badge))
+    request: Request = if missing.is_empty() { :sync_folder } else { :add_badges(missing) }
     is_written = mailbox.call(Writer, request) catch _ { false }
 
     // A badge that's won again is still saved, even if the disk has filled up since.
@@ -56,17 +61,15 @@ pub fn add(latest: Challenge, won: Set<Challenge>) {
   })
 }
 
+// This runs on the writer's core.
 fn write(request: Request) {
   folder = state_folder() else fail settings.invalid("HOME", "it isn't set")
-  cores.without_blocking(() => {
-    // A save that failed at its last step has put its badges in the file, but hasn't synced them.
-    if request.badges.is_empty() { return io.sync(folder) }
-    io.make_folders(folder)
-    io.update(
-      "{folder}/badges.json",
-      max_bytes,
-      bytes => badge_format.with_badges(bytes, request.badges),
-    )
+  cores.without_blocking(() => match request {
+    :add_badges(badges) => {
+      io.make_folders(folder)
+      io.update("{folder}/badges.json", max_bytes, bytes => badge_format.with_badges(bytes, badges))
+    }
+    :sync_folder => io.sync(folder)
   })
 }
 
@@ -88,4 +91,10 @@ fn state_folder() -> Path? {
   chosen = settings.path("XDG_STATE_HOME/hand-me-down")
   if chosen is some(folder) and folder.display().starts_with("/") { return chosen }
   settings.path("HOME/.local/state/hand-me-down")
+}
+
+// The rest of this file defines the words that claims use.
+
+spec fn adds(request: Request, badge: Challenge) -> Bool {
+  request is :add_badges(badges) and badges.has(badge)
 }

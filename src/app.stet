@@ -180,7 +180,7 @@ fn App.try_move(edit self, move: Move) -> Bool {
 }
 
 fn why_refused(move: Move, round: Round) -> Text {
-  require if move is :unpick(child) { child < max_children }
+  require if move is :unpick(child) { child < max_children and not round.can_unpick(child) }
 
   match move {
     :hand_out(_) if round.direction == :backward =>

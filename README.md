@@ -1,32 +1,57 @@
 # The Hand Me Down Game
 
-A number card puzzle for the terminal. Each new coat goes to Ada, the eldest, and displaces the
-smallest larger coat in her row. That one passes to Ben in the same way, and so on down the family.
-A coat with no larger one to displace joins the end of the row, and the turn is penciled on the
-doorframe. Hand out the cards in any order that makes the closet match the picture.
+This is a number card puzzle for one player, in a terminal. A family of children each have a row of
+coats in size order, and you have a few cards, each of which is a new coat. You win by handing out
+the cards in any order that makes the closet match the picture.
+
+Each new coat goes to Ada, the eldest, and displaces the smallest larger coat in her row. That one
+passes to Ben in the same way, and so on down the family. A coat with no larger one to displace joins
+the end of the row, and the turn is penciled on the doorframe.
 
 There are twelve puzzles, and each can also be played backward: start from the picture, and unpick
 it until the closet is as it began. A child can give a coat back only while they have more than the
 next child. After the twelve there are 3,000 numbered deals, in three levels.
 
-```
- ▄▄▄▄▄▄▄▄▄▄▄▄▄▄▄▄▄▄▄▄▄                                   ╔═ The picture ═══════╗
-                    ██━━━┯━━━━━┯━━━━━━━━━━━━━━━━━━━━━━━  ║                     ║
- Ada            1─3─██ ▟█2█▙ ▟█8█▙                      ✓║ ▟2▙ ▟8▙             ║
-                    ██ ▘▀▀▀▝ ▌███▐                       ║ ▝▀▘ ▐█▌             ║
-                    ██━━━┯━━━━━━━━━━━━━━━━━━━━━━━━━━━━━  ║                     ║
- Ben              2─██ ▟█5█▙                            ✓║ ▟5▙                 ║
-                    ██ ▘███▝                             ║ ▐█▌                 ║
-```
-
-## Playing
-It needs a UTF-8 terminal of at least 80 by 24.
+## Your first game
+You need the Stet toolchain, and a UTF-8 terminal of at least 80 by 24. Build and start the game from
+this folder:
 
     stet build
     tmp/main
 
-Press 6 and then 3 to win the first puzzle. To win it backward, press Tab, b and a.
+The first time, it opens at puzzle 1, whose cards are 3 and 6. Press 6, and you'll see this:
 
+```
+ The Hand Me Down Game · 1. First frost                            ○○○○○○○○○○○○
+ A new coat goes to Ada, and bumps her next larger one down to Ben.
+
+ Cards to hand out     ╭───╮ ╭╌╌╌╮
+ So far 6              │▐3▌│ ╎   ╎
+                       ╰───╯ ╰╌╌╌╯
+ ▄▄▄▄▄▄▄▄▄▄▄▄▄▄▄▄▄▄▄▄▄                                   ╔═ The picture ═══════╗
+                    ██━━━┯━━━━━━━━━━━━━━━━━━━━━━━━━━━━━  ║                     ║
+ Ada              1─██ ▟█6█▙                             ║ ▟3▙                 ║
+                    ██ ▘███▝                             ║ ▝▀▘                 ║
+                    ██━━━━━━━━━━━━━━━━━━━━━━━━━━━━━━━━━  ║                     ║
+ Ben                ██                                   ║ ▟6▙                 ║
+                    ██                                   ║ ▐█▌                 ║
+                    ██━━━━━━━━━━━━━━━━━━━━━━━━━━━━━━━━━  ║                     ║
+ Cleo               ██                                   ║                     ║
+                    ██                                   ║                     ║
+                    ██━━━━━━━━━━━━━━━━━━━━━━━━━━━━━━━━━  ║                     ║
+ Dev                ██                                   ║                     ║
+                    ██                                   ║                     ║
+                    ██                                   ╚═════════════════════╝
+ Ada gets 6.
+ Press a card's number to give that coat to Ada.
+ u undo  y redo  r restart  h hint
+ Tab backward  ←→ puzzle  n deals  ? rules  q quit
+```
+
+Now press 3. It takes the place of the 6, which passes down to Ben, and the game says "Just like the
+picture!" To win the same puzzle backward, press Tab, b and a. Press q to quit.
+
+## The keys
 | Key | What it does |
 |-|-|
 | 1 to 9 | Hands out the card of that size |
@@ -97,99 +122,46 @@ is, the game says that the badges couldn't be read, saves no win, and leaves the
 they are. To keep your badges elsewhere, move the whole `hand-me-down` folder and link that instead.
 
 ## What's proved
-These hold for any closet and any cards, so for the deals as well as the twelve puzzles.
-- An arriving coat displaces exactly the smallest larger coat in the row, or joins the end if there
-  is none, and what it displaces arrives at the next child.
-- Every row stays in size order, and no step in either direction loses a coat or makes one up.
-- A backward step from the child whose row grew restores the earlier closet exactly. After any
-  backward step, handing out the coat that came back restores the later closet exactly.
-- A card can be handed out if, and only if, one of its size is still in the spread.
-- Undo after a step in either direction puts the round back as it was, with that step waiting to be
-  redone.
-- A round is won exactly when its closet is the picture, or going backward the starting closet,
-  whatever order led there.
-- Every puzzle can be won in both directions, and a win uses each card of the spread exactly once.
-- The cards taken back in a won backward round are exactly the spread. Handed out from left to
-  right, they win the puzzle forward.
-- Going forward, the table holds exactly the cards that can still be handed out.
-- A hinted step can be taken, and following the hints from there wins. The hint says that there's no
-  way only if no steps win without an undo. Its search always ends.
+The compiler proves these for every puzzle and deal, whatever the player does. They're about the
+game's state, and not about how it's drawn or which key does what.
 
-These hold for the whole game, whatever the player has done. A deal counts as a puzzle here.
-
-Badges:
-- A game begins with exactly the badges that were loaded, or with none if loading failed.
-- It begins by saying that the disk is slow if loading was cut short, that the badges couldn't be read
-  if loading failed in any other way, and otherwise nothing. That loading is cut short after two
-  seconds is only tested.
-- Winning a round gives the badge for that puzzle and direction. While the game is open, no badge is
-  gained in any other way, and none is lost. No round begins won.
-- The game never tries to save a badge that the player doesn't have. Whenever it asks for a write,
-  it asks for every badge that this game has given and that it didn't find in the file.
-- Loading finds exactly the badges that the file's text lists. Adding badges makes text that can be
-  read back, with those badges, the earlier ones and no others. Both refuse text that can't be
-  understood.
-
-Steps, undo and redo:
-- A new step that the rules allow is taken, and any other leaves the round as it was.
-- Only a step, an undo, a redo or a restart changes a round, and then only the one that's being
-  played. A round that you leave comes back as it stood, undone steps and all.
-- Undoing any number of a round's steps, and then at once redoing as many, gives back the same closet
-  and the same steps.
-- A step is redone only in the round where it was undone. A new or restarted round has none waiting,
-  and taking other steps leaves them waiting.
-- A redo uses up the most recently undone step, and plays that card or child on the closet as it is
-  now. It can win a badge, as any step can. If the rules refuse the step, or none is waiting, the
-  closet and the steps so far stay as they are.
-
-Choosing a puzzle:
-- A game opens going forward, at the first of the twelve with no forward badge, or at puzzle 1 if
-  they all have one.
-- Going to the next or the previous puzzle stays among the twelve or in the level, and goes round at
-  its ends.
-- Opening the twelve or a level finds its first puzzle with no badge in your direction, or its very
-  first if they all have one. Choosing keeps your direction.
-
-The proofs leave these out:
-- **The disk.** That each win is saved, and is there at the next start, is only tested. So is
-  handing the badges to the thread that writes them, and every time limit. A badge that couldn't be
-  saved is gone when you quit, unless a later win's save worked.
-- **The keys.** It's proved that no key loses a badge. Which key does what is only tested, and so is
-  which line or number you've chosen on the page that n opens.
-- **The screen.** All that's drawn is only tested, including the table and the pencil marks after a
-  redo. So are the words of a hint, and how long it stays up.
-- **Some crashes and hangs.** It's proved that the game's own code, drawing included, never stops on
-  a bad index, an overflow or a broken precondition. But three checks that it makes as it runs are
-  only tested never to fail: two on the page that n opens, and one in counting a deal's orders. That
-  the search for a deal ends is tested for every number. Nothing rules out a crash inside a library,
-  or a search running out of stack, though each goes only one call deeper for each card.
+- **Coats.** An arriving coat displaces exactly the smallest larger coat in the row, or joins the end
+  if there is none. Every row stays in size order, and no coat is lost or made up. A backward step
+  from the child whose row grew restores the earlier closet exactly.
+- **Winning.** A step is taken just when the rules allow it. A round is won exactly when its closet
+  is the picture, or going backward the starting closet. Every puzzle can be won both ways, and a win
+  uses each card once.
+- **Undo and redo.** Undo takes a step back exactly. Undoing some steps, and then at once redoing as
+  many, gives back the same round. A step is redone only in the round where it was undone, and a round
+  that you leave comes back as it stood.
+- **Hints.** A hinted step can be taken, and following the hints from there wins. A hint says that
+  there's no way only if you can't win without an undo.
+- **Badges.** A game begins with exactly the badges that were loaded, or with none and the right
+  message if loading failed. While it's open, a badge is gained just by winning that round, and none
+  is lost.
+- **The badge file's text.** Loading finds exactly the badges that the text lists, and adding some
+  keeps the earlier ones and makes up none. Both refuse text that can't be understood. A write is
+  asked to add just those of this game's wins that weren't found in the file.
+- **Choosing.** The game opens at the first puzzle with no forward badge, and a level opens at its
+  first deal with no badge in your direction, if there is one. The next and the previous stay among
+  the twelve or in the level.
+- **Crashes.** The game's own code never stops on a bad index, an overflow or a broken precondition.
+  That doesn't cover its libraries, running out of stack, or the three checks that are listed below.
 
 ## What's only tested
-- All 3,000 deals, each with every order of its cards: that it has its level's coats and odds, that
-  its story is true, that its picture is at most four rows of five, that neither smallest first nor
-  largest first wins, and that it can be lost backward. No two are the same, and a hash of them all
-  fails the tests if any changes.
-- The keys and the screen. After each key, the tests read back the coats, picture, cards, pencil
-  marks, ticks, badges, message and status line, or the page that n opens, and compare them with a
-  plain model of the game. They do so in generated play of puzzles and deals, and for every closet
-  that each of the twelve, and one deal of each level, can reach in either direction.
-- That a moving coat begins and ends at the right card and hook, in those same games. Its path in
-  between and the rules page are tested by examples.
-- That each size of coat has its own color, and a number that stands out from it, on a terminal with
-  256 colors. The other colors aren't tested.
-- That a hint on the screen names the right key and goes when the position changes, and that the
-  twelve puzzles fit the screen, need no keys beyond d and are as their stories say.
-- That every letter does the same in either case.
-- What y says, that it does nothing on either page or in a small window, and that undone steps are
-  gone at the next start.
-- That a win is saved before it's shown, and is there at the next start however the game ended, with
-  two games open at once. Kills, power cuts and disk faults during their saves are simulated.
-- That a win on a good disk saves all that the game has won, whatever trouble came before, and that
-  the warning is only about the win's own badge.
-- That the file has room for every badge, and that one from before there were deals still loads.
-- That play goes on, with a message, if the file is damaged or the disk is full or has hung at any
-  step of a save. A hung rename is tested on the built game, where strace is installed.
-- That a badge file that's linked out of the game's folder is refused, and a linked folder works.
-- That the terminal is put back after a quit or SIGTERM.
+- **The keys and the screen.** The tests read the screen back after each key and compare it with a
+  plain model of the game. They do so in generated play, and for every closet that the twelve puzzles
+  and one deal of each level can reach. Examples cover the rest, such as the moving coat, the hints'
+  words, the rules page and other sizes of window. Of the colors, only the coats' are tested.
+- **The deals.** All 3,000 are played in every order, to check that each has its level's coats and
+  odds. No two are the same, and the tests fail if any changes.
+- **The disk.** The tests check that a win that shows with no warning is there at the next start.
+  They simulate two games at once, kills, power cuts, a damaged file, and a disk that's full, slow or
+  hung. Links, and a hung rename where strace is installed, are tried on the built game. The time
+  limits are only tested too, and so is putting the terminal back.
+- **Three checks that the game makes as it runs.** Two are on the page that n opens, and one is in
+  counting a deal's orders. The tests find that they never fail, and that the search for each deal
+  ends.
 
-The tests keep their badges on a simulated disk or in a temporary home, and never touch yours.
+To check all of this, run `stet prove --thorough` and then `stet test --thorough --scripts`. The
+tests keep their badges on a simulated disk or in a temporary home, and never touch yours.
